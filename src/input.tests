@@ -1,0 +1,81 @@
+const valid = `
+  {
+    "cell_size_m": 100,
+    "map": ["~ N N", ". S S"],
+    "districts": [
+      {"code": "N", "name": "North", "limit_mm": 12.5},
+      {"code": "S", "name": "South", "limit_mm": 40}
+    ],
+    "water_table_m": 2,
+    "aquifers": [{
+      "name": "sand",
+      "transmissivity_m2_per_day": [[10, 20, 30], [null, 50, 60]],
+      "coast_level_m": -0.5,
+      "clay_above": {"thickness_m": [[-9999, 7, 7], [0, 8, 8]], "conductivity_m_per_day": 1e-4, "specific_storage_per_m": 0.001}
+    }],
+    "wells": [
+      {"name": "A", "row": 2, "column": 3, "aquifer": "sand", "requested_m3_per_day": 90, "minimum_m3_per_day": 5},
+      {"name": "B", "row": 1, "column": 2, "aquifer": "sand", "requested_m3_per_day": 0, "minimum_m3_per_day": 0}
+    ]
+  }
+  `
+
+test "a scenario is read" {
+  read = read_scenario(valid)
+  expect read.basin.area
+    == Area { rows: 2, columns: 3, cells: [:sea, :land(0), :land(0), :outside, :land(1), :land(1)] }
+  expect read.districts[0] == District { code: "N", name: "North", limit: 12.5 }
+  expect read.wells[0]
+    == Well { name: "A", cell: 5, aquifer: 0, demand: Demand { minimum: 5, requested: 90 } }
+  expect "{read.basin.aquifers[0].transmissivity}" == "[10, 20, 30, NaN, 50, 60]"
+  expect read.basin.aquifers[0].coast_level[0] == -0.5
+}
+
+// Returns the message for the valid scenario with one part replaced.
+fn message(part: Str, replacement: Str) -> Text {
+  _ = read_scenario(valid.replace(part, replacement)) catch e { return "{e.path}: {e.reason}" }
+  "accepted"
+}
+
+test "mistakes in the map and the districts are located" {
+  expect message(". S S", ". S") == "map[1]: has 2 cells, but the first row has 3"
+  expect message(". S S", ". S X") == "map[1]: column 3 isn't ~, . or a district's code"
+  expect message(". S S", ". N N") == "map: has no cell of districts[1]"
+  expect message(`"~ N N", ". S S"`, "") == "map: has no cell of districts[0]"
+  expect message(`"code": "S"`, `"code": "N"`) == "districts[1].code: is used twice"
+  expect message("South", "North") == "districts[1].name: is used twice"
+  expect message(`"code": "S"`, `"code": "~"`)
+    == "districts[1].code: must be one word, other than ~ and ."
+  expect message("12.5", "-1") == "districts[0].limit_mm: must be 0 to 1000000"
+  expect message("12.5", "12.0005").starts_with("districts[0].limit_mm: ")
+}
+
+test "mistakes in the layers are located" {
+  path = "aquifers[0].transmissivity_m2_per_day"
+  expect message(", [null, 50, 60]", "") == "{path}: must have 2 rows, like the map"
+  expect message("50, 60", "50") == "{path}[1]: must have 3 columns, like the map"
+  expect message("50, 60", each("50, -1", "50, 1e-20", "50, 1e16"))
+    == "{path}[1][2]: must be 0, or from 1e-15 to 1e15"
+  expect message("50, 60", "50, null").starts_with("{path}[1][2]: ")
+  expect message("8, 8", "8, 0")
+    == "aquifers[0].clay_above.thickness_m[1][2]: must be from 1e-15 to 1e15"
+  expect message(`"water_table_m": 2,`, "")
+    == "water_table_m: is needed, since the top aquifer has clay above it"
+  expect message("}],", `}, {"name": "deep", "transmissivity_m2_per_day": 1, "coast_level_m": 0}],`)
+    == "aquifers[1].clay_above: is needed, since there's water above it"
+  expect message("clay_above", "clay_abov").contains("clay_abov")
+}
+
+test "mistakes in the wells are located" {
+  expect message(`"name": "B"`, `"name": "A"`) == "wells[1].name: is used twice"
+  expect message(`"B"`, each(`""`, `"B\nC"`, `"A "`))
+    == "wells[1].name: must be printable text, with no space at either end"
+  expect message(`"column": 2`, `"column": 1`) == "wells[1]: isn't in any district"
+  expect message(`"column": 3`, `"column": 1`) == "wells[0]: isn't in any district"
+  expect message(`"row": 2`, each(`"row": 0`, `"row": 3`)).starts_with("wells[0].row: ")
+  expect message(`"name": "sand"`, `"name": "gravel"`)
+    == "wells[0].aquifer: isn't the name of an aquifer"
+  expect message(": 90", ": 4") == "wells[0]: has a minimum that's more than its request"
+  expect message(": 90", each(": 90.5", ": -1", ": 1000000001"))
+    .starts_with("wells[0].requested_m3_per_day: ")
+}

@@ -1,0 +1,53 @@
+// What the researchers provide: the ground, the districts and the wells. Lengths are in meters and
+// times in days, unless a name says otherwise.
+
+// Whole cubic meters per day. This bound and the next keep sinking within exact arithmetic.
+pub const max_amount = 1_000_000_000
+pub const max_limit_mm = 1_000_000
+
+pub type Amount = Int where 0 <= it <= max_amount
+pub type Millimeters = Decimal(3)
+pub type Limit = Millimeters where 0 <= it <= max_limit_mm
+
+pub data District { code: Text, name: Text, limit: Limit }
+
+pub data Demand { minimum: Amount, requested: Amount } where minimum <= requested
+
+pub data Well { name: Text, cell: Size, aquifer: Size, demand: Demand }
+
+pub type Ground = outside | sea | land(district: Size)
+
+// Square cells, which are numbered from 0, row by row.
+pub data Area { rows: Size, columns: Size, cells: List<Ground> }
+
+// A value for each cell. It's NaN wherever the model has no use for it.
+pub type Grid = List<F64>
+
+pub data Clay { thickness: Grid, conductivity: Grid, specific_storage: Grid }
+
+pub data Aquifer { name: Text, transmissivity: Grid, coast_level: Grid, clay_above: Clay? }
+
+// The aquifers are listed from the top down. There's a water table if the top one has clay above.
+pub data Basin { area: Area, cell_size: F64, water_table: Grid?, aquifers: List<Aquifer> }
+
+pub data Scenario { basin: Basin, districts: List<District>, wells: List<Well> }
+
+// A cell as people name it, counting from 1 at the top left.
+pub data Position { row: Int, column: Int }
+
+pub Position is Shown {
+  fn text(self) -> LogLine { "row {@row}, column {@column}" }
+}
+
+pub fn Area.position(self, cell: Size) -> Position {
+  Position { row: cell / @columns + 1, column: cell % @columns + 1 }
+}
+
+pub fn Area.land_cells(self) -> List<Size> {
+  var land = List<Size>()
+  for cell, ground in @cells {
+    if ground is :land(_) { land.push(cell) }
+  }
+
+  land
+}
