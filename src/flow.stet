@@ -1,0 +1,119 @@
+// Steady water levels. Water flows sideways through the aquifers, and up or down through the clay.
+// Each land cell of each aquifer is a node. The levels in sea cells and the water table are held.
+import ./network { Lanes, Link, Network, lane_count }
+import ./scenario { Area, Basin, Clay, Grid, Position, Well }
+
+pub data NoSupply { aquifer: Text, position: Position }
+
+// The aquifers of one cell have consecutive nodes.
+type Numbering { first_nodes: List<Size?>, cells: List<Size>, aquifer_count: Size }
+
+// Numbers the cells across the map's shorter side, which keeps neighbors' numbers close.
+fn Numbering.new(basin: Basin) -> Numbering {
+  area = basin.area
+  var cells = area.land_cells(), first_nodes: List<Size?> = List.filled(area.cells.size, none)
+  if area.columns > area.rows { cells.sort_by(cell => cell % area.columns) }
+  for rank, cell in cells { first_nodes[cell] = rank * basin.aquifers.size }
+  Numbering { first_nodes, cells, aquifer_count: basin.aquifers.size }
+}
+
+fn Numbering.node(self, cell: Size, aquifer: Size) -> Size {
+  (@first_nodes[cell] else panic("only land cells have nodes")) + aquifer
+}
+
+// The flow equations, before they're solved. `inflows` is what the held levels would send to each
+// node if its own level were zero.
+type Equations { links: List<Link>, to_held: List<F64>, inflows: List<F64> }
+
+fn Equations.hold(edit self, node: Size, conductance: F64, level: F64) {
+  @to_held[node] += conductance
+  @inflows[node] += conductance * level
+}
+
+fn neighbors(area: Area, cell: Size) -> List<Size> {
+  var found = List<Size>()
+  if cell >= area.columns { found.push(cell - area.columns) }
+  if cell % area.columns > 0 { found.push(cell - 1) }
+  if cell % area.columns < area.columns - 1 { found.push(cell + 1) }
+  if cell + area.columns < area.cells.size { found.push(cell + area.columns) }
+  found
+}
+
+// Water crosses half of each cell in turn. The cells are square, so their size cancels.
+fn sideways_conductance(transmissivity: Grid, cell: Size, neighbor: Size) -> F64 {
+  (here, there) = (transmissivity[cell], transmissivity[neighbor])
+  if here == 0.0 or there == 0.0 { 0.0 } else { 2.0 * here * there / (here + there) }
+}
+
+fn vertical_conductance(clay: Clay, cell: Size, cell_size: F64) -> F64 {
+  clay.conductivity[cell] * cell_size * cell_size / clay.thickness[cell]
+}
+
+fn Equations.add_node(edit self, basin: Basin, numbering: Numbering, cell: Size, layer: Size) {
+  aquifer = basin.aquifers[layer]
+  node = numbering.node(cell, layer)
+  for neighbor in neighbors(basin.area, cell) {
+    ground = basin.area.cells[neighbor]
+    if ground is :outside { continue }
+    conductance = sideways_conductance(aquifer.transmissivity, cell, neighbor)
+    if ground is :sea {
+      @hold(node, conductance, aquifer.coast_level[neighbor])
+    } else if neighbor > cell {
+      @links.push(Link { low: node, high: numbering.node(neighbor, layer), conductance })
+    }
+  }
+
+  clay = aquifer.clay_above else return
+  conductance = vertical_conductance(clay, cell, basin.cell_size)
+  if layer > 0 {
+    @links.push(Link { low: node - 1, high: node, conductance })
+  } else {
+    water_table = basin.water_table else panic("the top clay has a water table above it")
+    @hold(node, conductance, water_table[cell])
+  }
+}
+
+pub type Flow { numbering: Numbering, network: Network, inflows: List<F64> }
+
+pub fn Flow.new(basin: Basin) -> Flow {
+  numbering = Numbering.new(basin)
+  layers = basin.aquifers.size
+  zeros = List.filled(numbering.cells.size * layers, 0.0)
+  var equations = Equations { links: [], to_held: zeros, inflows: zeros }
+  for cell in numbering.cells {
+    for layer in 0..layers { equations.add_node(basin, numbering, cell, layer) }
+  }
+
+  factored = Network.new(equations.to_held, equations.links) catch cut_off {
+    fail NoSupply {
+      aquifer: basin.aquifers[cut_off.node % layers].name,
+      position: basin.area.position(numbering.cells[cut_off.node / layers]),
+    }
+  }
+
+  Flow { numbering, network: factored, inflows: equations.inflows }
+}
+
+pub fn Flow.node(self, cell: Size, aquifer: Size) -> Size { @numbering.node(cell, aquifer) }
+
+// Returns the level at each node while the wells pump these amounts.
+pub fn Flow.water_levels(self, wells: [Well], amounts: [Int]) -> List<F64> {
+  require amounts.size == wells.size
+
+  var inflows = copy @inflows
+  for index, well in wells {
+    inflows[@node(well.cell, well.aquifer)] -= F64(amounts[index])
+  }
+
+  @network.solve(inflows)
+}
+
+// Returns how far each node's level falls for each cubic meter per day, with a lane for each well.
+pub fn Flow.unit_drawdowns(self, wells: [Well]) -> List<Lanes> {
+  require wells.size <= lane_count
+
+  var values = List.filled(@network.size(), [0.0; lane_count])
+  for lane, well in wells { values[@node(well.cell, well.aquifer)][lane] = 1.0 }
+  @network.solve_lanes(edit values)
+  values
+}

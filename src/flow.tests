@@ -1,0 +1,83 @@
+import math { tau }
+import ./input
+import ./samples { leaky_plain, random_scenario, well_at }
+
+fn strip(map: Str, transmissivity: Str) -> Basin {
+  text = `
+    {"cell_size_m": 100, "map": ["MAP"], "wells": [],
+     "districts": [{"code": "A", "name": "A", "limit_mm": 0}],
+     "aquifers": [{"name": "sand", "transmissivity_m2_per_day": VALUES, "coast_level_m": 1}]}
+    `
+  input.read_scenario(text.replace("MAP", map).replace("VALUES", transmissivity)).basin
+}
+
+test "the level falls in a straight line from the coast to a well, and is flat behind it" {
+  flow = Flow.new(strip("~ A A A", "50"))
+  for (amount, expected) in [(0, [1.0, 1.0, 1.0]), (100, [-1.0, -3.0, -3.0])] {
+    levels = flow.water_levels([well_at(2, 0)], [amount])
+    for node, level in expected { expect levels[node].is_near(level, 1e-14) }
+  }
+}
+
+test "ground that no water can reach is refused" {
+  expect Flow.new(each(strip("~ A . A", "50"), strip("~ A A A", "[[5, 5, 5, 0]]"))) fails NoSupply {
+    aquifer: "sand",
+    position: Position { row: 1, column: 4 },
+  }
+}
+
+// De Glee's solution is Q / (2 pi T) * K0(distance / leakage length). K0's values are from tables.
+test "the drawdown around a well in a leaky aquifer matches the textbook's" {
+  flow = Flow.new(leaky_plain(41, 250.0))
+  center = 20 * 41 + 20
+  drawdowns = flow.unit_drawdowns([well_at(center, 0)])
+  for (cells_away, k0) in [(4, 0.42102), (8, 0.11389)] {
+    expected = k0 / (tau * 500.0)
+    expect drawdowns[flow.node(center + cells_away, 0)][0].is_near(expected, 0.02 * expected)
+  }
+}
+
+// Works out what flows into a cell from Darcy's law, without the network.
+fn net_inflow(basin: Basin, cell: Size, layer: Size, level_at: fn(Size, Size) -> F64) -> F64 {
+  (area, aquifer, width) = (basin.area, basin.aquifers[layer], basin.cell_size)
+  here = level_at(cell, layer)
+  var inflow = 0.0
+  for other, ground in area.cells {
+    (a, b) = (area.position(cell), area.position(other))
+    if ground is :outside or (a.row - b.row).abs() + (a.column - b.column).abs() != 1 { continue }
+    there = if ground is :sea { aquifer.coast_level[other] } else { level_at(other, layer) }
+    resistance = 0.5 / aquifer.transmissivity[cell] + 0.5 / aquifer.transmissivity[other]
+    inflow += (there - here) / resistance
+  }
+
+  water_table = basin.water_table else panic("the samples have one")
+  for below in layer..min(layer + 2, basin.aquifers.size) {
+    clay = basin.aquifers[below].clay_above else panic("the samples have clay on every aquifer")
+    there = if below > layer {
+      level_at(cell, below)
+    } else if layer > 0 {
+      level_at(cell, layer - 1)
+    } else {
+      water_table[cell]
+    }
+
+    inflow += clay.conductivity[cell] * (there - here) / clay.thickness[cell] * width * width
+  }
+
+  inflow
+}
+
+test "in every cell, the water that flows in is what's pumped out" (seed: u32) {
+  sample = random_scenario(seed, 8)
+  (basin, wells) = (sample.basin, sample.wells)
+  flow = Flow.new(basin)
+  levels = flow.water_levels(wells, wells.map(well => 100 * well.demand.requested))
+  for cell in basin.area.land_cells() {
+    for layer in 0..basin.aquifers.size {
+      here = wells.filter(well => well.cell == cell and well.aquifer == layer)
+      pumped = here.sum(well => 100 * well.demand.requested)
+      inflow = net_inflow(basin, cell, layer, (at, depth) => levels[flow.node(at, depth)])
+      expect inflow.is_near(F64(pumped), 1e-7)
+    }
+  }
+}
