@@ -1,0 +1,220 @@
+// The rules that a plan has to obey, in exact arithmetic. A Plan can only be made here: it starts
+// at the protected minimums, and grows only as far as the limits allow.
+import ./compaction { Femtometers }
+import ./scenario { Amount, Demand }
+
+// A land cell, with the limit of the district that it's in.
+pub data Site { district: Size, limit: Femtometers }
+
+// `rates[well][site]` is how far the site sinks for each cubic meter per day from the well.
+pub data Problem {
+  district_count: Size,
+  sites: List<Site>,
+  demands: List<Demand>,
+  rates: List<List<Femtometers>>,
+}
+  where rates.size == demands.size,
+    every column in rates { column.size == sites.size },
+    every site in sites { site.district < district_count }
+
+pub spec fn Problem.rate(self, well: Int, site: Int) -> Int {
+  column = @rates.get(well) else return 0
+  column.get(site) else 0
+}
+
+// How far a site sinks while the first `count` wells pump these amounts.
+pub spec fn Problem.sinking_from(self, amounts: [Amount], site: Int, count: Int) -> Int {
+  range_list(0, count).sum(well => @rate(well, site) * (amounts.get(well) else 0))
+}
+
+pub spec fn Problem.sinking(self, amounts: [Amount], site: Int) -> Int {
+  @sinking_from(amounts, site, @demands.size)
+}
+
+pub spec fn Problem.meets_demands(self, amounts: [Amount]) -> Bool {
+  amounts.size == @demands.size
+    and every well, demand in @demands { demand.minimum <= amounts[well] <= demand.requested }
+}
+
+pub spec fn Problem.is_within_limits(self, amounts: [Amount]) -> Bool {
+  every at, site in @sites { @sinking(amounts, at) <= site.limit }
+}
+
+pub fn Problem.minimums(self) -> List<Amount> { @demands.map(demand => demand.minimum) }
+
+pub fn Problem.sinking_at_sites(self, amounts: [Amount]) -> List<i128> {
+  require amounts.size == @demands.size
+  claim result.size == @sites.size
+  claim every site, total in result { total == @sinking(amounts, site) }
+
+  var totals = List.filled(@sites.size, i128(0))
+  for well, column in @rates {
+    invariant totals.size == @sites.size
+    invariant every site, total in totals { total == @sinking_from(amounts, site, well) }
+
+    add_well(edit totals, column, amounts[well])
+  }
+
+  totals
+}
+
+fn add_well(edit totals: [i128], rates: [Femtometers], amount: Amount) {
+  require rates.size == totals.size
+  claim every site, total in totals { total == (old totals)[site] + rates[site] * amount }
+
+  for site, rate in rates { totals[site] += i128(rate) * amount }
+}
+
+// `headroom` is how much further each site may sink.
+pub type Plan {
+  pub readonly problem: read Problem,
+  pub readonly amounts: List<Amount>,
+  pub readonly headroom: List<Femtometers>,
+}
+  claim @problem.meets_demands(@amounts)
+  claim @problem.is_within_limits(@amounts)
+  claim @headroom.size == @problem.sites.size
+  claim every at, site in @problem.sites {
+    @headroom[at] == site.limit - @problem.sinking(@amounts, at)
+  }
+
+pub fn Plan.at_minimums(problem: Problem) -> Plan? {
+  claim (result is not none) == problem.is_within_limits(problem.minimums())
+  claim if result is some(plan) {
+    plan.problem == problem and plan.amounts == problem.minimums()
+  }
+
+  amounts = problem.minimums()
+  sinking = problem.sinking_at_sites(amounts)
+  var headroom = List<Femtometers>()
+  for at, site in problem.sites {
+    invariant headroom.size == at
+    invariant every done in 0..at { headroom[done] == problem.sites[done].limit - sinking[done] }
+
+    if sinking[at] > site.limit { return none }
+    headroom.push(Femtometers(site.limit - sinking[at]))
+  }
+
+  Plan { problem, amounts, headroom }
+}
+
+// Refusing a plan harms nobody: if the minimums break a limit, so would any allowances.
+pub proof fn no_plan_is_missed(problem: Problem, amounts: [Amount]) {
+  require problem.meets_demands(amounts), problem.is_within_limits(amounts)
+  claim problem.is_within_limits(problem.minimums())
+
+  minimums = problem.minimums()
+  prove every site in 0..problem.sites.size {
+    problem.sinking(minimums, site) <= problem.sinking(amounts, site)
+  } by {
+    sum_le(
+      range_list(0, problem.demands.size),
+      well => problem.rate(well, site) * (minimums.get(well) else 0),
+      well => problem.rate(well, site) * (amounts.get(well) else 0),
+    )
+  }
+}
+
+// The most that this well could be allowed while the others keep their amounts.
+pub fn Plan.ceiling(self, well: Size) -> Amount {
+  require well < @amounts.size
+  claim @amounts[well] <= result <= @problem.demands[well].requested
+  claim every site, rate in @problem.rates[well] {
+    (result - @amounts[well]) * rate <= @headroom[site]
+  }
+
+  claim result == @problem.demands[well].requested or any site, rate in @problem.rates[well] {
+    (result - @amounts[well] + 1) * rate > @headroom[site]
+  }
+
+  wanted = @problem.demands[well].requested - @amounts[well]
+  @amounts[well] + most_that_fits(wanted, @problem.rates[well], @headroom)
+}
+
+fn most_that_fits(wanted: Amount, rates: [Femtometers], headroom: [Femtometers]) -> Amount {
+  require rates.size == headroom.size
+  claim result <= wanted
+  claim every site, rate in rates { result * rate <= headroom[site] }
+  claim result == wanted or any site, rate in rates { (result + 1) * rate > headroom[site] }
+
+  var most = wanted
+  for site, rate in rates {
+    invariant most <= wanted
+    invariant every done in 0..site { most * rates[done] <= headroom[done] }
+    invariant most == wanted or any done in 0..site { (most + 1) * rates[done] > headroom[done] }
+
+    if i128(most) * rate > headroom[site] { most = headroom[site] / rate }
+  }
+
+  most
+}
+
+// Raises a well's amount as near to `wanted` as the rules allow.
+pub fn Plan.raise(edit self, well: Size, wanted: Int) {
+  require well < @amounts.size
+  claim @problem == old @problem
+  claim @amounts == (old @amounts).with_item_at(
+    well,
+    max(old @amounts[well], min(wanted, (old self).ceiling(well))),
+  )
+  claim every site, room in @headroom { room <= (old @headroom)[site] }
+
+  if wanted <= @amounts[well] { return }
+  raised = Amount(min(wanted, @ceiling(well)))
+  proof changing_one_well(@problem, @amounts, well, raised)
+  use_headroom(edit @headroom, @problem.rates[well], raised - @amounts[well])
+  @amounts[well] = raised
+}
+
+fn use_headroom(edit headroom: [Femtometers], rates: [Femtometers], extra: Amount) {
+  require rates.size == headroom.size
+  claim every site, room in headroom { room == (old headroom)[site] - extra * rates[site] }
+
+  for site, rate in rates { headroom[site] -= extra * rate }
+}
+
+proof fn changing_one_well(problem: Problem, amounts: [Amount], well: Size, changed: Amount) {
+  require amounts.size == problem.demands.size, well < amounts.size
+  claim every site in 0..problem.sites.size {
+    problem.sinking(amounts.with_item_at(well, changed), site)
+      == problem.sinking(amounts, site) + (changed - amounts[well]) * problem.rates[well][site]
+  } by {
+    sum_differs_at(
+      range_list(0, problem.demands.size),
+      well,
+      each => problem.rate(each, site) * (amounts.with_item_at(well, changed).get(each) else 0),
+      each => problem.rate(each, site) * (amounts.get(each) else 0),
+    )
+  }
+}
+
+// Every well has its request, or one more cubic meter from it would break a limit.
+pub spec fn Plan.is_full(self) -> Bool {
+  every well in 0..@amounts.size { @is_full_at(well) }
+}
+
+spec fn Plan.is_full_at(self, well: Int) -> Bool {
+  require 0 <= well < @amounts.size
+
+  @amounts[well] == @problem.demands[well].requested
+    or any site, rate in @problem.rates[well] { rate > @headroom[site] }
+}
+
+// Gives out whatever is left, to the wells in their order.
+pub fn Plan.fill(edit self) {
+  claim @problem == old @problem
+  claim @is_full()
+
+  for well in 0..@problem.demands.size {
+    invariant @problem == old @problem
+    invariant every done in 0..well { @is_full_at(done) }
+
+    @raise(well, @problem.demands[well].requested)
+  }
+}
+
+pub fn Plan.total(self) -> Int {
+  claim result == @amounts.sum()
+
+  @amounts.sum(amount => Int(amount))
+}

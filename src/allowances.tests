@@ -1,0 +1,47 @@
+// Two districts with a site each. The first well mostly sinks the first, and the second the second.
+fn two_wells(first_limit: Femtometers, second_limit: Femtometers) -> Problem {
+  Problem {
+    district_count: 2,
+    sites: [Site { district: 0, limit: first_limit }, Site { district: 1, limit: second_limit }],
+    demands: [Demand { minimum: 2, requested: 10 }, Demand { minimum: 1, requested: 10 }],
+    rates: [[5, 1], [0, 3]],
+  }
+}
+
+test "minimums may reach a limit, but not pass it" {
+  expect Plan.at_minimums(two_wells(10, 5)) is not none
+  expect Plan.at_minimums(two_wells(9, 5)) is none
+  expect Plan.at_minimums(two_wells(10, 4)) is none
+}
+
+test "a well is raised only as far as its request and the limits allow" {
+  problem = two_wells(34, 100)
+  var plan = Plan.at_minimums(problem) else panic("the minimums fit")
+  plan.raise(0, 0)
+  plan.raise(1, 4)
+  expect plan.amounts == [2, 4]
+
+  plan.raise(0, 99)
+  plan.raise(1, 99)
+  expect plan.amounts == [6, 10] and plan.headroom == [4, 64]
+}
+
+test "filling gives out what's left" {
+  problem = two_wells(34, 20)
+  var plan = Plan.at_minimums(problem) else panic("the minimums fit")
+  plan.fill()
+  expect plan.amounts == [6, 4] and plan.total() == 10
+}
+
+test "the largest amounts, rates and limits don't overflow" {
+  (most, farthest) = (scenario.max_amount, 1000 * compaction.femtometers_per_meter)
+  var problem = two_wells(farthest, farthest)
+  problem.rates[0][0] = farthest
+  problem.demands[0] = Demand { minimum: most, requested: most }
+  expect Plan.at_minimums(problem) is none
+
+  problem.demands[0].minimum = 0
+  var plan = Plan.at_minimums(problem) else panic("the minimums fit")
+  plan.fill()
+  expect plan.amounts == [1, 10]
+}
