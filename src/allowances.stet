@@ -218,3 +218,66 @@ pub fn Plan.total(self) -> Int {
 
   @amounts.sum(amount => Int(amount))
 }
+
+pub spec fn Problem.breaks(self, amounts: [Amount], district: Int) -> Bool {
+  any at, site in @sites {
+    site.district == district and @sinking(amounts, at) > site.limit
+  }
+}
+
+// For each district, returns whether the protected minimums alone break its limit.
+pub fn Problem.broken_by_minimums(self) -> List<Bool> {
+  claim result.size == @district_count
+  claim every district, is_broken in result { is_broken == @breaks(@minimums(), district) }
+  claim result.has(true) == not @is_within_limits(@minimums())
+
+  sinking = @sinking_at_sites(@minimums())
+  @districts_with(at => sinking[at] > @sites[at].limit)
+}
+
+// For each district, returns whether any of its sites passes the test.
+fn Problem.districts_with(self, test: fn(Size) -> Bool) -> List<Bool> {
+  claim every at, site in @sites {
+    if test(at) { result[site.district] }
+  }
+
+  var found = List.filled(@district_count, false)
+  for at, site in @sites {
+    invariant found.size == @district_count
+    invariant every district, is_found in found {
+      is_found == any done in 0..at { @sites[done].district == district and test(done) }
+    }
+
+    if test(at) { found[site.district] = true }
+  }
+
+  found
+}
+
+// The well has less than it requested, and one more cubic meter would break the district's limit.
+pub spec fn Problem.constrains(self, amounts: [Amount], well: Int, district: Int) -> Bool {
+  require 0 <= well < amounts.size, amounts.size == @demands.size
+
+  amounts[well] < @demands[well].requested
+    and @breaks(amounts.with_item_at(well, amounts[well] + 1), district)
+}
+
+// For each district, returns whether it constrains this well.
+pub fn Plan.constraints(self, well: Size) -> List<Bool> {
+  require well < @amounts.size
+  claim result.size == @problem.district_count
+  claim every district, is_named in result {
+    is_named == @problem.constrains(@amounts, well, district)
+  }
+
+  claim if @is_full() {
+    result.has(true) == (@amounts[well] < @problem.demands[well].requested)
+  }
+
+  if @amounts[well] == @problem.demands[well].requested {
+    return List.filled(@problem.district_count, false)
+  }
+
+  proof changing_one_well(@problem, @amounts, well, @amounts[well] + 1)
+  @problem.districts_with(at => @problem.rates[well][at] > @headroom[at])
+}

@@ -45,3 +45,24 @@ test "the largest amounts, rates and limits don't overflow" {
   plan.fill()
   expect plan.amounts == [1, 10]
 }
+
+test "every district that the minimums break is named, and no other" {
+  expect two_wells(10, 5).broken_by_minimums() == [false, false]
+  expect two_wells(10, 4).broken_by_minimums() == [false, true]
+  expect two_wells(0, 0).broken_by_minimums() == [true, true]
+}
+
+fn constraints_when_full(problem: Problem) -> List<List<Bool>> {
+  var plan = Plan.at_minimums(problem) else panic("the minimums fit")
+  plan.fill()
+  [plan.constraints(0), plan.constraints(1)]
+}
+
+test "a well is constrained by the districts that one more cubic meter would break" {
+  expect constraints_when_full(two_wells(34, 20)) == [[true, false], [false, true]]
+  expect constraints_when_full(two_wells(34, 18)) == [[true, true], [false, true]]
+}
+
+test "a well that has its request isn't constrained, even at a limit" {
+  expect constraints_when_full(two_wells(50, 40)) == [[false, false], [false, false]]
+}
