@@ -1,0 +1,136 @@
+// A dense dual simplex method, for variables that have a lower and an upper bound.
+//
+// Each column's variable sits at the bound that its gain prefers, so the objective is always as
+// high as the columns allow. Each row's variable depends on the columns, and may be out of bounds.
+// A pivot brings one row back to its bound, and gives up as little of the objective as it can.
+import math
+import ./network { add_scaled }
+
+// A slope or a gain that's smaller than this is taken to be a rounding error.
+const noise = 1e-9
+
+pub data Variable { id: Size, low: F64, high: F64, value: F64 }
+
+// `gain` is how much the objective grows for each unit of the variable.
+pub data Column { variable: Variable, gain: F64 }
+
+// `slopes` is how much the variable grows for each unit of each column.
+pub data Row { variable: Variable, slopes: List<F64>, length: F64 }
+
+pub data Tableau { columns: List<Column>, rows: List<Row> = [] }
+
+// How far the value is above its upper bound, or if it's negative, below its lower one.
+pub fn Variable.excess(self) -> F64 {
+  excess = @value - @value.clamp(@low, @high)
+  if excess.abs() > noise + 1e-13 * @high.abs() { excess } else { 0.0 }
+}
+
+fn length_of(slopes: [F64]) -> F64 { (1.0 + math.dot(slopes, slopes)).sqrt() }
+
+// Adds a variable that's the sum of `weight(id)` times each variable that's already here.
+pub fn Tableau.add_row(edit self, variable: Variable, weight: fn(Size) -> F64) {
+  var slopes = @columns.map(column => weight(column.variable.id))
+  for row in @rows {
+    factor = weight(row.variable.id)
+    if factor != 0.0 { add_scaled(edit slopes, factor, row.slopes) }
+  }
+
+  @rows.push(Row { variable, length: length_of(slopes), slopes })
+}
+
+// Moves these columns to new values, and the rows with them.
+pub fn Tableau.move_columns(edit self, moves: [(Size, F64)]) {
+  for edit row in @rows {
+    for (at, value) in moves {
+      row.variable.value += row.slopes[at] * (value - @columns[at].variable.value)
+    }
+  }
+
+  for (at, value) in moves { @columns[at].variable.value = value }
+}
+
+// Pivots until every row is within its bounds, and returns true. Returns false if no column can
+// mend a row, or if `pivots_left` runs out.
+pub fn Tableau.solve(edit self, edit pivots_left: Int) -> Bool {
+  loop {
+    worst = @rows.find_max_by(row => row.variable.excess().abs() / row.length) else return true
+    if @rows[worst].variable.excess() == 0.0 { return true }
+    if pivots_left == 0 { return false }
+
+    pivots_left -= 1
+    entering = @choose_column(worst) else return false
+    @pivot(worst, entering)
+  }
+}
+
+// A column that can reduce a row's excess by `strength` a unit, for `price` of the objective each.
+type Candidate { at: Size, strength: F64, price: F64, far_bound: F64, reach: F64 }
+
+// Returns the columns that can help this row, cheapest first.
+fn Tableau.candidates(self, row: Row) -> List<Candidate> {
+  is_too_high = row.variable.excess() > 0.0
+  var found = List<Candidate>()
+  for at, column in @columns {
+    (variable, strength) = (column.variable, row.slopes[at].abs())
+    must_fall = (row.slopes[at] > 0.0) == is_too_high
+    far_bound = if must_fall { variable.low } else { variable.high }
+    if strength < noise or variable.value == far_bound { continue }
+
+    loss = max(0.0, if must_fall { column.gain } else { -column.gain })
+    reach = strength * (variable.high - variable.low)
+    found.push(Candidate { at, strength, price: loss / strength, far_bound, reach })
+  }
+
+  found.sort_by(candidate => candidate.price)
+  found
+}
+
+// Moves the cheapest columns all the way to their other bounds, while that isn't enough to mend the
+// row. Returns the column that will do the rest.
+fn Tableau.choose_column(edit self, row: Size) -> Size? {
+  candidates = @candidates(@rows[row])
+  if candidates.is_empty() { return none }
+
+  var excess = @rows[row].variable.excess().abs(), moved = 0
+  while moved < candidates.size - 1 and candidates[moved].reach < excess {
+    excess -= candidates[moved].reach
+    moved += 1
+  }
+
+  @move_columns(candidates[..moved].map(candidate => (candidate.at, candidate.far_bound)))
+
+  // Among those with about the same price, the strongest makes the smallest rounding errors.
+  var best = candidates[moved], price_limit = F64.infinity()
+  for candidate in candidates[moved..] {
+    if candidate.price > price_limit { break }
+    price_limit = min(price_limit, candidate.price + noise / candidate.strength)
+    if candidate.strength > best.strength { best = candidate }
+  }
+
+  best.at
+}
+
+// Brings a row's variable to its bound by moving a column, and has the two change places.
+fn Tableau.pivot(edit self, row: Size, column: Size) {
+  var Row { variable: leaving, slopes, .. } = @rows.swap_remove(row)
+  slope = slopes[column]
+  bound = leaving.value.clamp(leaving.low, leaving.high)
+  @move_columns([(column, @columns[column].variable.value + (bound - leaving.value) / slope)])
+  leaving.value = bound
+
+  // Solve the row's equation for the entering variable, and substitute that everywhere else.
+  for edit each in slopes { each /= -slope }
+  slopes[column] = 1.0 / slope
+  @rows.parallel_chunks(64, (_, edit chunk) => {
+    for edit other in chunk {
+      factor = replace(edit other.slopes[column], 0.0)
+      add_scaled(edit other.slopes, factor, slopes)
+      other.length = length_of(other.slopes)
+    }
+  })
+
+  Column { variable: entering, gain } =
+    replace(edit @columns[column], Column { variable: leaving, gain: 0.0 })
+  for at, each in slopes { @columns[at].gain += gain * each }
+  @rows.push(Row { variable: entering, length: length_of(slopes), slopes })
+}
