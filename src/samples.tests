@@ -1,5 +1,7 @@
 // Scenarios that several modules' tests use.
 import random { Rng }
+import ./allowances { Problem, Site }
+import ./compaction { Femtometers }
 import ./scenario {
   Aquifer, Area, Basin, Clay, Demand, District, Grid, Ground, Limit, Scenario, Well,
 }
@@ -72,4 +74,45 @@ pub fn random_scenario(seed: u32, max_wells: Size) -> Scenario {
 
   water_table = random_grid(edit rng, size, 3.0)
   Scenario { basin: Basin { area, cell_size: 500.0, water_table, aquifers }, districts, wells }
+}
+
+// A problem whose minimums fit. Rates are coarse for some seeds, so that ties are common.
+pub fn random_problem(seed: u32, max_wells: Size, max_sites: Size, max_extra: Size) -> Problem {
+  var rng = random.new(seed)
+  site_count = rng.between(1, max_sites)
+  max_rate = [3, 20, 1_000_000_000][rng.below(3)]
+  demands = List.filled_by(rng.between(0, max_wells), _ => {
+    minimum = rng.below(4)
+    Demand { minimum, requested: minimum + rng.between(0, max_extra) }
+  })
+
+  rates = demands.map(_ => List.filled_by(site_count, _ => Femtometers(rng.between(0, max_rate))))
+  sites = List.filled_by(site_count, site => {
+    var least = 0, most = 0
+    for well, demand in demands {
+      least += demand.minimum * rates[well][site]
+      most += demand.requested * rates[well][site]
+    }
+
+    Site { district: rng.below(2), limit: rng.between(least, most) }
+  })
+
+  Problem { district_count: 2, sites, demands, rates }
+}
+
+// Tries every plan, and returns the largest total of those within the limits.
+pub fn best_total_by_trial(problem: Problem, chosen: [Int] = []) -> Int? {
+  for at, site in problem.sites {
+    var sinking = 0
+    for well, amount in chosen { sinking += amount * problem.rates[well][at] }
+    if sinking > site.limit { return none }
+  }
+
+  demand = problem.demands.get(chosen.size) else return chosen.sum()
+  var totals = List<Int>()
+  for amount in demand.minimum..=demand.requested {
+    if best_total_by_trial(problem, chosen + [amount]) is some(total) { totals.push(total) }
+  }
+
+  totals.max()
 }

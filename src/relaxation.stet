@@ -1,0 +1,145 @@
+// Finds the largest supply when amounts may be fractions, which is a linear program.
+//
+// Every site is a constraint, but few of them matter. So the tableau starts with none, takes in
+// some that are over their limits, and drops those that have room, until none is over.
+import math
+import ./allowances { Plan }
+import ./tableau { Column, Tableau, Variable }
+
+// The amounts that a well may have, including both ends.
+pub data Span { low: Int, high: Int } where low <= high
+
+// A well's variable has the well's number, and holds its amount. The sites' variables follow. Each
+// holds how far the site is past its limit, in units of its largest rate, so that rounding errors
+// are comparable.
+pub type Relaxation { start: read Plan, tableau: Tableau, units: List<F64> }
+
+pub fn Relaxation.new(start: Plan) -> Relaxation {
+  var units = List.filled(start.headroom.size, 1.0), columns = List<Column>()
+  for well, amount in start.amounts {
+    value = F64(amount)
+    variable = Variable { id: well, low: value, high: value, value }
+    columns.push(Column { variable, gain: 1.0 })
+    if start.ceiling(well) == amount { continue }
+    for site, rate in start.problem.rates[well] { units[site] = max(units[site], F64(rate)) }
+  }
+
+  Relaxation { start, tableau: Tableau { columns }, units }
+}
+
+fn Relaxation.well_count(self) -> Size { @start.amounts.size }
+
+fn Relaxation.variables(self) -> List<Variable> {
+  @tableau.columns.map(column => column.variable) + @tableau.rows.map(row => row.variable)
+}
+
+pub fn Relaxation.amounts(self) -> List<F64> {
+  var amounts = List.filled(@well_count(), 0.0)
+  for variable in @variables() {
+    if variable.id < amounts.size { amounts[variable.id] = variable.value }
+  }
+
+  amounts
+}
+
+// Finds the best amounts within these spans, starting from the last solution. Returns a total that
+// no plan within the spans can exceed.
+pub fn Relaxation.solve(edit self, spans: [Span]) -> Int {
+  require spans.size == @well_count()
+
+  @set_spans(spans)
+
+  // This is far more than a solution takes. It only stops the simplex method from cycling.
+  var pivots_left = 100 * (@well_count() + @units.size)
+  while @tableau.solve(edit pivots_left) {
+    well_count = @well_count()
+    @tableau.rows.retain(row => row.variable.id < well_count)
+    broken = @broken_sites()
+    if broken.is_empty() { break }
+
+    // Neighboring sites have nearly the same rates, so take the worst from each part of the map.
+    for part in broken.chunks(broken.size.ceil_div(max(32, @tableau.rows.size / 4))) {
+      worst = part.max_by(variable => variable.value) else panic("a chunk isn't empty")
+      @add_site(worst)
+    }
+  }
+
+  @upper_bound(spans)
+}
+
+fn Relaxation.set_spans(edit self, spans: [Span]) {
+  for edit row in @tableau.rows {
+    span = spans.get(row.variable.id) else continue
+    (row.variable.low, row.variable.high) = (F64(span.low), F64(span.high))
+  }
+
+  var moves = List<(Size, F64)>()
+  for at, edit column in @tableau.columns {
+    span = spans.get(column.variable.id) else continue
+    (column.variable.low, column.variable.high) = (F64(span.low), F64(span.high))
+    preferred = F64(if column.gain > 0.0 { span.high } else { span.low })
+    if preferred != column.variable.value { moves.push((at, preferred)) }
+  }
+
+  @tableau.move_columns(moves)
+}
+
+// Returns a variable for each site that's over its limit and isn't in the tableau.
+fn Relaxation.broken_sites(self) -> List<Variable> {
+  amounts = @amounts()
+  var excesses = @start.headroom.map(room => -F64(room))
+  excesses.parallel_chunks(1024, (first, edit part) => {
+    for well, amount in amounts {
+      extra = amount - F64(@start.amounts[well])
+      if extra == 0.0 { continue }
+      for at, rate in @start.problem.rates[well][first..first + part.size] {
+        part[at] += extra * F64(rate)
+      }
+    }
+  })
+
+  present = Set.of(@variables().map(variable => variable.id))
+  var broken = List<Variable>()
+  for site, excess in excesses {
+    id = @well_count() + site
+    variable = Variable { id, low: -F64.infinity(), high: 0.0, value: excess / @units[site] }
+    if variable.excess() > 0.0 and not present.has(id) { broken.push(variable) }
+  }
+
+  broken
+}
+
+fn Relaxation.add_site(edit self, variable: Variable) {
+  site = variable.id - @well_count()
+  weights = @start.problem.rates.map(rates => F64(rates[site]) / @units[site])
+
+  // The other sites' variables have no weight.
+  @tableau.add_row(variable, id => weights.get(id) else 0.0)
+}
+
+// Puts a price on the headroom at each site that's at its limit. No plan can supply more than all
+// that headroom is worth, plus what each well gains beyond the price of what it uses. That's true
+// of any prices that aren't negative, and the rest is read from the problem. So an error in the
+// tableau can make this bound loose, but not wrong.
+fn Relaxation.upper_bound(self, spans: [Span]) -> Int {
+  var prices = List<(Size, F64)>()
+  for column in @tableau.columns {
+    site = Size.of(column.variable.id - @well_count()) else continue
+    if column.gain > 0.0 { prices.push((site, column.gain / @units[site])) }
+  }
+
+  var bound = math.sum_of(prices, ((site, price)) => price * F64(@start.headroom[site]))
+  var magnitude = bound
+  for well, span in spans {
+    cost = math.sum_of(prices, ((site, price)) => price * F64(@start.problem.rates[well][site]))
+    (least, most) = (F64(span.low - @start.amounts[well]), F64(span.high - @start.amounts[well]))
+    bound += (1.0 - cost) * if cost < 1.0 { most } else { least }
+    magnitude += (1.0 + cost) * most
+  }
+
+  rounding_error = F64.epsilon() * F64(prices.size + spans.size + 8) * magnitude
+  plain_bound = spans.sum(span => span.high)
+  most_extra = (bound + rounding_error).floor().to_int(high: plain_bound - @start.total())
+    else return plain_bound
+  @start.total() + most_extra
+}

@@ -1,0 +1,55 @@
+import ./allowances { Problem, Site }
+import ./samples { best_total_by_trial, random_problem }
+import ./scenario { Demand }
+
+fn whole_spans(problem: Problem) -> List<Span> {
+  problem.demands.map(demand => Span { low: demand.minimum, high: demand.requested })
+}
+
+test "two wells share two limits, and then follow a narrower span" {
+  problem = Problem {
+    district_count: 1,
+    sites: [Site { district: 0, limit: 20 }, Site { district: 0, limit: 20 }],
+    demands: [Demand { minimum: 1, requested: 10 }, Demand { minimum: 2, requested: 10 }],
+    rates: [[2, 1], [1, 2]],
+  }
+
+  start = Plan.at_minimums(problem) else panic("the minimums fit")
+  var relaxation = Relaxation.new(start)
+  expect relaxation.solve(whole_spans(problem)) == 13
+  expect relaxation.amounts().all(amount => amount.is_near(20.0 / 3.0, 1e-12))
+
+  expect relaxation.solve([Span { low: 1, high: 4 }, Span { low: 2, high: 10 }]) == 12
+  expect relaxation.amounts()[1].is_near(8.0, 1e-12)
+}
+
+test "no plan exceeds the bound" (seed: u32) {
+  problem = random_problem(seed, 4, 4, 5)
+  start = Plan.at_minimums(problem) else panic("the minimums fit")
+  var relaxation = Relaxation.new(start)
+  best = best_total_by_trial(problem) else panic("the minimums fit")
+  expect relaxation.solve(whole_spans(problem)) >= best
+}
+
+// Amounts that fit and reach the bound are the best there are.
+test "the amounts fit, and reach the bound" (seed: u32) {
+  problem = random_problem(seed, 40, 60, 5000)
+  start = Plan.at_minimums(problem) else panic("the minimums fit")
+  spans = List.filled_by(start.amounts.size, well => Span {
+    low: start.amounts[well],
+    high: start.ceiling(well),
+  })
+
+  var relaxation = Relaxation.new(start)
+  bound = relaxation.solve(spans)
+  amounts = relaxation.amounts()
+  expect F64(bound) - 1e-5 <= amounts.sum() < F64(bound + 1)
+  for well, span in spans {
+    expect F64(span.low) - 1e-6 <= amounts[well] <= F64(span.high) + 1e-6
+  }
+
+  for at, site in problem.sites {
+    sinking = math.dot(amounts, problem.rates.map(rates => F64(rates[at])))
+    expect sinking <= F64(site.limit) * (1.0 + 1e-9) + 1e-6
+  }
+}
