@@ -1,0 +1,103 @@
+// Searches for the whole amounts with the largest total, by branch and bound.
+//
+// Rounding the fractional solution loses less than a cubic meter for each site that's at its limit.
+// Winning that back can take exponential time, so the search stops after a fixed amount of work,
+// and says what it couldn't rule out. It only proposes amounts, and Plan decides what's allowed.
+import ./allowances { Plan }
+import ./relaxation { Relaxation, Span }
+
+// No plan supplies more than `upper_bound`.
+pub data Found { plan: Plan, upper_bound: Int }
+
+// The plans that remain once some wells' spans are narrowed. Later entries replace earlier ones.
+type Branch { narrowed: List<(Size, Span)>, upper_bound: Int }
+
+// Among equal bounds, the shallowest goes first, since the depth can be as large as a request.
+fn is_more_promising(a: Branch, b: Branch) -> Bool {
+  (-a.upper_bound, a.narrowed.size) < (-b.upper_bound, b.narrowed.size)
+}
+
+// About a second's work. Counting work and not time gives the same plan on every machine.
+pub fn branch_budget(start: Plan) -> Int {
+  work_per_branch = 20_000 + start.amounts.size * (start.headroom.size + 100)
+  max(1, 400_000_000 / work_per_branch)
+}
+
+pub fn best_plan(start: Plan, max_branches: Int) -> Found {
+  claim result.plan.problem == start.problem
+  claim result.plan.is_full()
+
+  whole = List.filled_by(start.amounts.size, well => Span {
+    low: start.amounts[well],
+    high: start.ceiling(well),
+  })
+
+  var best = copy start, relaxation = Relaxation.new(start), open = Heap<Branch>()
+  best.fill()
+  open.push(Branch { narrowed: [], upper_bound: whole.sum(span => span.high) }, is_more_promising)
+  for _ in 0..max_branches {
+    invariant best.problem == start.problem and best.is_full()
+
+    branch = open.pop(is_more_promising) else break
+    if branch.upper_bound <= best.total() { break }
+
+    var spans = copy whole
+    for (well, span) in branch.narrowed { spans[well] = span }
+    lowest = at_low_ends(start, spans) else continue
+    upper_bound = min(branch.upper_bound, relaxation.solve(spans))
+    if upper_bound <= best.total() { continue }
+
+    amounts = relaxation.amounts()
+    plan = rounded(lowest, amounts)
+    if plan.total() > best.total() { best = plan }
+    for half in split(spans, amounts) {
+      open.push(Branch { narrowed: branch.narrowed + [half], upper_bound }, is_more_promising)
+    }
+  }
+
+  var upper_bound = best.total()
+  if open.peek() is some(branch) { upper_bound = max(upper_bound, branch.upper_bound) }
+  Found { plan: best, upper_bound }
+}
+
+// Returns none if even the low ends break a limit, since then no plan is within the spans.
+fn at_low_ends(start: Plan, spans: [Span]) -> Plan? {
+  claim if result is some(plan) { plan.problem == start.problem }
+
+  var plan = copy start
+  for well, span in spans {
+    plan.raise(well, span.low)
+    if plan.amounts[well] < span.low { return none }
+  }
+
+  plan
+}
+
+// Rounds every amount down, and then rounds up those that fit, largest fraction first.
+fn rounded(take plan: Plan, amounts: [F64]) -> Plan {
+  claim result.problem == old plan.problem
+  claim result.is_full()
+
+  floors = amounts.map(amount => amount.floor().to_int() else panic("the amounts are finite"))
+  for well, floor in floors { plan.raise(well, floor) }
+
+  var wells = List.filled_by(amounts.size, well => well)
+  wells.retain(well => amounts[well] > F64(floors[well]))
+  wells.sort_by(well => F64(floors[well]) - amounts[well])
+  for well in wells { plan.raise(well, floors[well] + 1) }
+
+  plan.fill()
+  plan
+}
+
+// Divides the span of the well that's furthest from a whole amount. Returns nothing if every span
+// is down to one amount.
+fn split(spans: [Span], amounts: [F64]) -> List<(Size, Span)> {
+  undecided = List
+    .filled_by(spans.size, well => Size(well))
+    .filter(well => spans[well].low < spans[well].high)
+  well = undecided.max_by(well => (amounts[well] - amounts[well].round()).abs()) else return []
+  Span { low, high } = spans[well]
+  middle = amounts[well].floor().to_int_clamped(low, high - 1)
+  [(well, Span { low, high: middle }), (well, Span { low: middle + 1, high })]
+}

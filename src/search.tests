@@ -1,0 +1,42 @@
+import ./allowances { Problem, Site }
+import ./samples { best_total_by_trial, random_problem }
+import ./scenario { Demand }
+
+fn start_of(problem: Problem) -> Plan { Plan.at_minimums(problem) else panic("the minimums fit") }
+
+test "it finds the best total, and knows that it has" (seed: u32) {
+  problem = random_problem(seed, 5, 4, 5)
+  start = start_of(problem)
+  found = best_plan(start, branch_budget(start))
+  expect found.plan.total() == best_total_by_trial(problem)
+  expect found.upper_bound == found.plan.total()
+}
+
+test "a search that's cut short doesn't understate what's possible" (seed: u32) {
+  problem = random_problem(seed, 5, 4, 5)
+  best = best_total_by_trial(problem) else panic("the minimums fit")
+  found = best_plan(start_of(problem), each(0..4))
+  expect found.plan.total() <= best <= found.upper_bound
+}
+
+test "rounding alone loses less than a cubic meter for each site" (seed: u32) {
+  problem = random_problem(seed, 30, 8, scenario.max_amount / 1000)
+  found = best_plan(start_of(problem), 1)
+  expect found.upper_bound - found.plan.total() < problem.sites.size
+}
+
+test "it finds a cubic meter that rounding loses" {
+  problem = Problem {
+    district_count: 1,
+    sites: [Site { district: 0, limit: 52 }, Site { district: 0, limit: 76 }],
+    demands: [(2, 5), (3, 7), (0, 3), (1, 4)].map(((minimum, requested)) => Demand {
+      minimum,
+      requested,
+    }),
+    rates: [[13, 0], [2, 15], [1, 14], [2, 5]],
+  }
+
+  only_rounded = best_plan(start_of(problem), 1)
+  expect only_rounded.plan.total() == 9 and only_rounded.upper_bound == 10
+  expect best_plan(start_of(problem), 100).plan.amounts == [3, 3, 1, 3]
+}
