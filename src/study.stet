@@ -1,0 +1,168 @@
+// Works a scenario through, from the water levels to a report.
+import ./allowances { Plan, Problem, Site }
+import ./compaction
+import ./flow { Flow }
+import ./scenario { Amount, Limit, Position, Scenario }
+import ./search { Found }
+
+pub data WellResult {
+  name: Text,
+  minimum_m3_per_day: Amount,
+  requested_m3_per_day: Amount,
+  allowance_m3_per_day: Amount,
+  water_level_m: F64,
+  constrained_by: List<Text>,
+}
+
+pub data DistrictResult { name: Text, limit_mm: Limit, worst_sinking_mm: F64, worst_at: Position }
+
+// The map's rows, with none in the cells that aren't land.
+pub type LandMap = List<List<F64?>>
+
+pub data AquiferResult { name: Text, water_level_m: LandMap }
+
+pub data Report {
+  supply_m3_per_day: Int,
+  supply_bound_m3_per_day: Int,
+  wells: List<WellResult>,
+  districts: List<DistrictResult>,
+  settlement_mm: LandMap,
+  aquifers: List<AquiferResult>,
+}
+
+// The protected minimums alone break the limits of these districts.
+pub data NoPlan { districts: List<DistrictResult> }
+
+const femtometers_per_micrometer = 1_000_000_000
+
+pub fn run(scenario: Scenario) -> Report {
+  claim if succeeds { lists_each_well(result.wells, scenario) }
+
+  flow = Flow.new(scenario.basin)
+  decide(scenario, flow, problem_of(scenario, flow))
+}
+
+// Every well appears once, in order, with an allowance from its minimum to its request.
+spec fn lists_each_well(results: [WellResult], scenario: Scenario) -> Bool {
+  results.size == scenario.wells.size and every at, well in scenario.wells {
+    results[at].name == well.name
+      and well.demand.minimum <= results[at].allowance_m3_per_day <= well.demand.requested
+  }
+}
+
+fn problem_of(scenario: Scenario, flow: Flow) -> Problem {
+  claim if succeeds { result.demands == scenario.wells.map(well => well.demand) }
+
+  var sites = List<Site>()
+  for ground in scenario.basin.area.cells {
+    :land(district) = ground else continue
+    limit = scenario.districts[district].limit.units * femtometers_per_micrometer
+    sites.push(Site { district, limit })
+  }
+
+  Problem {
+    district_count: scenario.districts.size,
+    sites,
+    demands: scenario.wells.map(well => well.demand),
+    rates: compaction.sinking_rates(scenario.basin, flow, scenario.wells),
+  }
+}
+
+fn decide(scenario: Scenario, flow: Flow, problem: Problem) -> Report {
+  proved require problem.demands == scenario.wells.map(well => well.demand)
+  claim succeeds == problem.is_within_limits(problem.minimums())
+  claim if succeeds { lists_each_well(result.wells, scenario) }
+  claim if succeeds {
+    problem.is_within_limits(result.wells.map(well => well.allowance_m3_per_day))
+  }
+
+  start = Plan.at_minimums(problem) else {
+    districts = district_results(scenario, problem, problem.sinking_at_sites(problem.minimums()))
+    fail NoPlan { districts: selected(districts, problem.broken_by_minimums()) }
+  }
+
+  Found { plan, upper_bound } = search.best_plan(start, search.branch_budget(start))
+  sinking = problem.sinking_at_sites(plan.amounts)
+  levels = flow.water_levels(scenario.wells, plan.amounts.map(amount => Int(amount)))
+  wells = well_results(scenario, plan, flow, levels)
+  prove wells.map(well => well.allowance_m3_per_day) == plan.amounts
+  Report {
+    supply_m3_per_day: plan.total(),
+    supply_bound_m3_per_day: upper_bound,
+    wells,
+    districts: district_results(scenario, problem, sinking),
+    settlement_mm: land_map(scenario, (site, _) => to_millimeters(sinking[site])),
+    aquifers: List.filled_by(scenario.basin.aquifers.size, layer => AquiferResult {
+      name: scenario.basin.aquifers[layer].name,
+      water_level_m: land_map(scenario, (_, cell) => levels[flow.node(cell, layer)]),
+    }),
+  }
+}
+
+fn selected<T: Copy>(items: [T], is_selected: [Bool]) -> List<T> {
+  require items.size == is_selected.size
+
+  var found = List<T>()
+  for at, item in items {
+    if is_selected[at] { found.push(item) }
+  }
+
+  found
+}
+
+fn well_results(scenario: Scenario, plan: Plan, flow: Flow, levels: [F64]) -> List<WellResult> {
+  require plan.amounts.size == scenario.wells.size
+  claim result.size == scenario.wells.size
+  claim every at, well in result {
+    well.name == scenario.wells[at].name and well.allowance_m3_per_day == plan.amounts[at]
+  }
+
+  district_names = scenario.districts.map(district => district.name)
+  List.filled_by(scenario.wells.size, at => {
+    well = scenario.wells[at]
+    WellResult {
+      name: well.name,
+      minimum_m3_per_day: well.demand.minimum,
+      requested_m3_per_day: well.demand.requested,
+      allowance_m3_per_day: plan.amounts[at],
+      water_level_m: levels[flow.node(well.cell, well.aquifer)],
+      constrained_by: selected(district_names, plan.constraints(at)),
+    }
+  })
+}
+
+// Rounds up to a micrometer, as limits are written. So sinking looks over a limit only if it is.
+fn to_millimeters(femtometers: i128) -> F64 {
+  F64((femtometers + femtometers_per_micrometer - 1) / femtometers_per_micrometer) / 1000.0
+}
+
+fn district_results(scenario: Scenario, problem: Problem, sinking: [i128]) -> List<DistrictResult> {
+  var worst: List<Size?> = List.filled(scenario.districts.size, none)
+  for at, site in problem.sites {
+    if worst[site.district] is some(other) and sinking[other] >= sinking[at] { continue }
+    worst[site.district] = at
+  }
+
+  area = scenario.basin.area
+  land = area.land_cells()
+  List.filled_by(worst.size, district => {
+    site = worst[district] else panic("every district is on the map")
+    DistrictResult {
+      name: scenario.districts[district].name,
+      limit_mm: scenario.districts[district].limit,
+      worst_sinking_mm: to_millimeters(sinking[site]),
+      worst_at: area.position(land[site]),
+    }
+  })
+}
+
+// `value` is given each land cell's number as a site, and as a cell.
+fn land_map(scenario: Scenario, value: fn(Size, Size) -> F64) -> LandMap {
+  area = scenario.basin.area
+  var rows: LandMap = List.filled(area.rows, List.filled(area.columns, none))
+  for site, cell in area.land_cells() {
+    rows[cell / area.columns][cell % area.columns] = value(site, cell)
+  }
+
+  rows
+}

@@ -1,0 +1,66 @@
+import ./samples { random_scenario }
+
+// The slow way to find the sinking: solve the levels under these amounts, and squeeze each clay.
+fn sinking_mm(scenario: Scenario, amounts: [Int], cell: Size) -> F64 {
+  flow = Flow.new(scenario.basin)
+  (before, after) = (flow.water_levels([], []), flow.water_levels(scenario.wells, amounts))
+  var total = 0.0, above = 0.0
+  for layer, aquifer in scenario.basin.aquifers {
+    clay = aquifer.clay_above else panic("the samples have clay on every aquifer")
+    below = before[flow.node(cell, layer)] - after[flow.node(cell, layer)]
+    total += 1000.0 * (above + below) / 2.0 * clay.thickness[cell] * clay.specific_storage[cell]
+    above = below
+  }
+
+  total
+}
+
+fn broken_districts(scenario: Scenario, amounts: [Int]) -> List<Text> {
+  var names = List<Text>()
+  for index, district in scenario.districts {
+    for cell, ground in scenario.basin.area.cells {
+      limit = F64(district.limit.units) / 1000.0
+      if ground == :land(index) and sinking_mm(scenario, amounts, cell) > limit + 1e-10 {
+        names.push_unique(district.name)
+      }
+    }
+  }
+
+  names
+}
+
+test "the outcome agrees with solving the levels directly" (seed: u32) {
+  sample = random_scenario(seed, 6)
+  broken = broken_districts(sample, sample.wells.map(well => Int(well.demand.minimum)))
+  report = run(sample) catch NoPlan(refusal) {
+    expect not broken.is_empty() and refusal.districts.map(district => district.name) == broken
+    return
+  }
+
+  amounts = report.wells.map(well => Int(well.allowance_m3_per_day))
+  expect broken.is_empty() and broken_districts(sample, amounts).is_empty()
+  expect report.supply_m3_per_day == amounts.sum()
+  for at, well in sample.wells {
+    var raised = copy amounts
+    raised[at] = min(amounts[at] + 1, well.demand.requested)
+    expect report.wells[at].constrained_by == broken_districts(sample, raised)
+    expect report.wells[at].constrained_by.is_empty() == (amounts[at] == well.demand.requested)
+  }
+
+  area = sample.basin.area
+  var worst = [0.0, 0.0]
+  for cell, ground in area.cells {
+    mapped = report.settlement_mm[cell / area.columns][cell % area.columns]
+    expect (mapped is not none) == (ground is :land(_))
+    if ground is :land(district) and mapped is some(millimeters) {
+      expect -1e-9 <= millimeters - sinking_mm(sample, amounts, cell) <= 0.001 + 1e-9
+      worst[district] = max(worst[district], millimeters)
+    }
+  }
+
+  for index, district in report.districts {
+    expect district.worst_sinking_mm == worst[index]
+    expect report.settlement_mm[district.worst_at.row - 1][district.worst_at.column - 1]
+      == worst[index]
+  }
+}
