@@ -27,7 +27,7 @@ fn complain(exit: Exit, message: Str) -> u8 {
 
 fn answer(options: Options) -> Text {
   scenario = input.read_scenario(io.reader_or_stdin(options.scenario.path()).read_all())
-  printing.report_text(study.run(scenario))
+  printing.report_text(scenario.basin.area, study.run(scenario))
 }
 
 fn main() -> u8 {

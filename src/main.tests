@@ -24,6 +24,12 @@ const strip_report = """
   Coast     100.000  100.000  row 1, column 3
   Hills     160.000  140.000  row 1, column 5
 
+  Settlement map
+     1       5
+  1  ~ 3 5 6 7
+  Each digit's band starts at (mm)  0: 0  1: 20  2: 40  3: 60  4: 80  5: 100  6: 120  7: 140  8: 160  9: 180
+  ~ is sea, and . is outside the model.
+
   """
 
 test "a plan is printed, from a file or from standard input" with scenarios {
@@ -81,7 +87,8 @@ test "damaged input doesn't crash or hang the program" (position: u16, new_byte:
   index = Int(position) % source.size
   if new_byte is some(byte) { source[index] = byte } else { source.truncate(index) }
   _ = tasks.isolated(limits: tasks.Limits { cpu: :total(10s), memory: 1 << 28 }, () => {
-    _ = printing.report_text(study.run(input.read_scenario(source))) catch _ {}
+    scenario = input.read_scenario(source) catch _ { return }
+    _ = printing.report_text(scenario.basin.area, study.run(scenario)) catch _ {}
   })
 }
 

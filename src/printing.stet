@@ -1,13 +1,18 @@
 // The report as people read it.
 import unicode
+import ./scenario { Area }
+import ./settlement_map
 import ./study { DistrictResult, NoPlan, Report, WellResult }
 
-pub fn report_text(report: Report) -> Text {
-  [
+pub fn report_text(area: Area, report: Report) -> Text {
+  sections = [
     summary(report),
     allowances(report.wells),
     "Eventual sinking, in mm\n" + districts(report.districts),
-  ].join("\n")
+    settlement_map.draw(area, report.settlement_mm),
+  ]
+
+  sections.join("\n")
 }
 
 pub fn refusal_text(refusal: NoPlan) -> Text {

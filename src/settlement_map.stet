@@ -1,0 +1,62 @@
+// Draws the settlement as text, with one digit for each land cell.
+import ./scenario { Area, Millimeters }
+import ./study { LandMap }
+
+// A space between cells makes them about square. A wider map than this does without, to fit a
+// screen.
+const max_spaced_columns = 50
+
+pub fn draw(area: Area, settlement_mm: LandMap) -> Text {
+  micrometers = settlement_mm.map(row => row.map(cell => cell.map(mm => to_micrometers(mm))))
+  step = step_for(micrometers.flat_map(row => row.filter_map(cell => cell)).max() else 0)
+  cell_width = if area.columns <= max_spaced_columns { 2 } else { 1 }
+  margin = "{area.rows}".size
+
+  var text = "Settlement map\n{" ".repeat(margin)}  {ruler(area.columns, cell_width)}\n"
+  for row, cells in micrometers {
+    var line = "{row + 1}".pad_start(margin) + "  "
+    for column, cell in cells {
+      symbol = match cell {
+        some(sinking) => "{sinking / step}"
+        none => if area.cells[row * area.columns + column] is :sea { "~" } else { "." }
+      }
+
+      line.add(symbol.pad_end(cell_width))
+    }
+
+    text.add("{line.trim_end()}\n")
+  }
+
+  text + legend(step)
+}
+
+fn to_micrometers(millimeters: F64) -> Int {
+  (millimeters * 1000.0).round().to_int() else panic("a plan's sinking is within its limits")
+}
+
+// The smallest round number, such as 3 or 200, that lets one digit count the steps in `largest`.
+fn step_for(largest: Int) -> Int {
+  var power = 1
+  loop {
+    for factor in 1..=9 {
+      if largest < 10 * factor * power { return factor * power }
+    }
+
+    power *= 10
+  }
+}
+
+// Each column's number starts above that column.
+fn ruler(columns: Size, cell_width: Size) -> Text {
+  var line = "1"
+  for column in 5..=columns by 5 { line = line.pad_end((column - 1) * cell_width) + "{column}" }
+  line
+}
+
+fn legend(step: Int) -> Text {
+  bands = List.filled_by(10, digit => {
+    "{digit}: {Millimeters.units(digit * step).text().without_trailing_zeros()}"
+  })
+
+  "Each digit's band starts at (mm)  {bands.join("  ")}\n~ is sea, and . is outside the model.\n"
+}
