@@ -27,6 +27,8 @@ pub fn Relaxation.new(start: Plan) -> Relaxation {
   Relaxation { start, tableau: Tableau { columns }, units }
 }
 
+pub fn Relaxation.work(self) -> Int { @tableau.work }
+
 fn Relaxation.well_count(self) -> Size { @start.amounts.size }
 
 fn Relaxation.variables(self) -> List<Variable> {

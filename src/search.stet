@@ -17,13 +17,11 @@ fn is_more_promising(a: Branch, b: Branch) -> Bool {
   (-a.upper_bound, a.narrowed.size) < (-b.upper_bound, b.narrowed.size)
 }
 
-// About a second's work. Counting work and not time gives the same plan on every machine.
-pub fn branch_budget(start: Plan) -> Int {
-  work_per_branch = 20_000 + start.amounts.size * (start.headroom.size + 100)
-  max(1, 400_000_000 / work_per_branch)
-}
+// About a second of arithmetic. Counting steps and not time gives the same plan on every machine.
+pub const usual_budget = 2_000_000_000
 
-pub fn best_plan(start: Plan, max_branches: Int) -> Found {
+// A branch that has been started is finished, so any positive budget solves the fractional problem.
+pub fn best_plan(start: Plan, budget: Int) -> Found {
   claim result.plan.problem == start.problem
   claim result.plan.is_full()
 
@@ -35,12 +33,15 @@ pub fn best_plan(start: Plan, max_branches: Int) -> Found {
   var best = copy start, relaxation = Relaxation.new(start), open = Heap<Branch>()
   best.fill()
   open.push(Branch { narrowed: [], upper_bound: whole.sum(span => span.high) }, is_more_promising)
-  for _ in 0..max_branches {
+  work_per_branch = 20_000 + 4 * start.amounts.size * (start.headroom.size + 100)
+  var branch_work = 0
+  while branch_work + relaxation.work() < budget {
     invariant best.problem == start.problem and best.is_full()
 
     branch = open.pop(is_more_promising) else break
     if branch.upper_bound <= best.total() { break }
 
+    branch_work += work_per_branch
     var spans = copy whole
     for (well, span) in branch.narrowed { spans[well] = span }
     lowest = at_low_ends(start, spans) else continue

@@ -7,7 +7,7 @@ fn start_of(problem: Problem) -> Plan { Plan.at_minimums(problem) else panic("th
 test "it finds the best total, and knows that it has" (seed: u32) {
   problem = random_problem(seed, 5, 4, 5)
   start = start_of(problem)
-  found = best_plan(start, branch_budget(start))
+  found = best_plan(start, usual_budget)
   expect found.plan.total() == best_total_by_trial(problem)
   expect found.upper_bound == found.plan.total()
 }
@@ -15,7 +15,7 @@ test "it finds the best total, and knows that it has" (seed: u32) {
 test "a search that's cut short doesn't understate what's possible" (seed: u32) {
   problem = random_problem(seed, 5, 4, 5)
   best = best_total_by_trial(problem) else panic("the minimums fit")
-  found = best_plan(start_of(problem), each(0..4))
+  found = best_plan(start_of(problem), each(0, 1, 30_000, 60_000))
   expect found.plan.total() <= best <= found.upper_bound
 }
 
@@ -38,5 +38,5 @@ test "it finds a cubic meter that rounding loses" {
 
   only_rounded = best_plan(start_of(problem), 1)
   expect only_rounded.plan.total() == 9 and only_rounded.upper_bound == 10
-  expect best_plan(start_of(problem), 100).plan.amounts == [3, 3, 1, 3]
+  expect best_plan(start_of(problem), usual_budget).plan.amounts == [3, 3, 1, 3]
 }

@@ -81,7 +81,7 @@ fn decide(scenario: Scenario, flow: Flow, problem: Problem) -> Report {
     fail NoPlan { districts: selected(districts, problem.broken_by_minimums()) }
   }
 
-  Found { plan, upper_bound } = search.best_plan(start, search.branch_budget(start))
+  Found { plan, upper_bound } = search.best_plan(start, search.usual_budget)
   sinking = problem.sinking_at_sites(plan.amounts)
   levels = flow.water_levels(scenario.wells, plan.amounts.map(amount => Int(amount)))
   wells = well_results(scenario, plan, flow, levels)

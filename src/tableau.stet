@@ -17,7 +17,8 @@ pub data Column { variable: Variable, gain: F64 }
 // `slopes` is how much the variable grows for each unit of each column.
 pub data Row { variable: Variable, slopes: List<F64>, length: F64 }
 
-pub data Tableau { columns: List<Column>, rows: List<Row> = [] }
+// `work` is roughly how many arithmetic steps the pivots have taken.
+pub data Tableau { columns: List<Column>, rows: List<Row> = [], work: Int = 0 }
 
 // How far the value is above its upper bound, or if it's negative, below its lower one.
 pub fn Variable.excess(self) -> F64 {
@@ -58,6 +59,7 @@ pub fn Tableau.solve(edit self, edit pivots_left: Int) -> Bool {
     if pivots_left == 0 { return false }
 
     pivots_left -= 1
+    @work += @columns.size * (@rows.size + 100)
     entering = @choose_column(worst) else return false
     @pivot(worst, entering)
   }
