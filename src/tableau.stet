@@ -60,8 +60,23 @@ pub fn Tableau.solve(edit self, edit pivots_left: Int) -> Bool {
 
     pivots_left -= 1
     @work += @columns.size * (@rows.size + 100)
+    @break_ties()
     entering = @choose_column(worst) else return false
     @pivot(worst, entering)
+  }
+}
+
+// In uniform ground many columns have no gain, and pivots among them can go on without progress.
+// So this gives each a slightly different preference for the bound that it's at.
+fn Tableau.break_ties(edit self) {
+  for edit column in @columns {
+    if column.gain.abs() >= noise { continue }
+    preference = noise * F64(10 + column.variable.id * 37 % 91)
+    column.gain = if column.variable.value == column.variable.high {
+      preference
+    } else {
+      -preference
+    }
   }
 }
 
