@@ -1,4 +1,5 @@
-// Reads a scenario from JSON. Every failure is a json.Error, which says where the mistake is.
+// Reads a scenario from JSON, and the limits that replace its own. A mistake in the JSON fails with
+// a json.Error, which says where it is.
 import json { Node }
 import ./scenario {
   Aquifer, Area, Basin, Clay, Demand, District, Grid, Ground, Limit, Millimeters, Scenario, Well,
@@ -201,3 +202,27 @@ fn read_well(node: Node, basin: Basin) -> Well {
 
   Well { name: read_name(node.at("name")), cell, aquifer, demand: Demand { minimum, requested } }
 }
+
+pub data BadLimit { setting: Text, reason: Text }
+
+// Each setting is a district's code and its new limit, such as "N=120".
+pub fn replace_limits(edit districts: [District], settings: [Text]) {
+  var replaced = Set<Size>()
+  for setting in settings {
+    (code, some(number)) = setting.cut_last('=')
+      else fail BadLimit { setting, reason: "expected CODE=MM" }
+    index = districts.find_where(district => district.code == code)
+      else fail BadLimit { setting, reason: "no district has that code" }
+    if replaced.has(index) {
+      fail BadLimit { setting, reason: "that district is given twice" }
+    }
+
+    replaced.add(index)
+    districts[index].limit = parse_limit(number) else fail BadLimit {
+      setting,
+      reason: "expected 0 to {scenario.max_limit_mm} mm, with at most 3 decimal places",
+    }
+  }
+}
+
+fn parse_limit(text: Str) -> Limit? { Limit.of(try Millimeters.read(text)) }

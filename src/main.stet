@@ -4,14 +4,17 @@ import json
 import system
 import ./compaction { Implausible }
 import ./flow { NoSupply }
-import ./input
+import ./input { BadLimit }
 import ./printing
 import ./study { NoPlan }
 
 // Finds the well allowances that supply the most water within each district's sinking limit.
-data Options { scenario: cli.FileOrDash }
+data Options {
+  scenario: cli.FileOrDash,
+  limits: List<Text>,  // use this limit for the district with this code, in place of the scenario's
+}
 
-Options is cli.Cli { scenario as "SCENARIO" }
+Options is cli.Cli { scenario as "SCENARIO", limits as "--limit CODE=MM" }
 
 const program: Literal = "pumping-limits"
 
@@ -26,7 +29,8 @@ fn complain(exit: Exit, message: Str) -> u8 {
 }
 
 fn answer(options: Options) -> Text {
-  scenario = input.read_scenario(io.reader_or_stdin(options.scenario.path()).read_all())
+  var scenario = input.read_scenario(io.reader_or_stdin(options.scenario.path()).read_all())
+  input.replace_limits(edit scenario.districts, options.limits)
   printing.report_text(scenario.basin.area, study.run(scenario))
 }
 
@@ -36,6 +40,7 @@ fn main() -> u8 {
     return match e {
       io.Error(error) => complain(:bad_input, "{error}")
       json.Error(error) => complain(:bad_input, "{error}")
+      BadLimit(bad) => complain(:bad_input, "--limit {bad.setting}: {bad.reason}")
       NoSupply(dry) => complain(
         :bad_input,
         "aquifer {dry.aquifer} at {dry.position} has no path to the sea or the water table",

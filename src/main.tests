@@ -82,6 +82,30 @@ test "bad input is explained" with scenarios {
   })
 }
 
+test "--limit acts as if the scenario had that limit" with scenarios {
+  with_tool(() => {
+    limit = each("64.999", "80", "1000000")
+    expect run_command("strip.json --limit C={limit}")
+      == run_command("-", input: with_coast_limit(limit))
+    expect run_command("strip.json --limit C=1000 --limit H=1000").stdout
+      .starts_with("Supply: 1,200 of")
+  })
+}
+
+test "a bad --limit is explained" with scenarios {
+  with_tool(() => {
+    expect run_command("strip.json --limit C") == refused("--limit C: expected CODE=MM")
+    expect run_command("strip.json --limit X=1")
+      == refused("--limit X=1: no district has that code")
+    expect run_command("strip.json --limit C=1 --limit C=2")
+      == refused("--limit C=2: that district is given twice")
+    for limit in ["", "-1", "0.0001", "1000001"] {
+      expect run_command("strip.json --limit C={limit}")
+        == refused("--limit C={limit}: expected 0 to 1000000 mm, with at most 3 decimal places")
+    }
+  })
+}
+
 test "damaged input doesn't crash or hang the program" (position: u16, new_byte: u8?) {
   var source = copy strip.bytes
   index = Int(position) % source.size
