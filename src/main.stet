@@ -12,6 +12,7 @@ import ./study { NoPlan }
 data Options {
   scenario: cli.FileOrDash,
   limits: List<Text>,  // use this limit for the district with this code, in place of the scenario's
+  json: Bool,          // print JSON, with the settlement and water levels of every cell
 }
 
 Options is cli.Cli { scenario as "SCENARIO", limits as "--limit CODE=MM" }
@@ -31,7 +32,9 @@ fn complain(exit: Exit, message: Str) -> u8 {
 fn answer(options: Options) -> Text {
   var scenario = input.read_scenario(io.reader_or_stdin(options.scenario.path()).read_all())
   input.replace_limits(edit scenario.districts, options.limits)
-  printing.report_text(scenario.basin.area, study.run(scenario))
+  report = study.run(scenario)
+  if options.json { return json.encode(report) + "\n" }
+  printing.report_text(scenario.basin.area, report)
 }
 
 fn main() -> u8 {

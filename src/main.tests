@@ -106,6 +106,28 @@ test "a bad --limit is explained" with scenarios {
   })
 }
 
+test "--json has the plan, and every cell's settlement and levels" with scenarios {
+  with_tool(() => {
+    report = json.parse(run_command("strip.json --json").stdout)
+    expect report.at("supply_m3_per_day").int() == 650
+    expect report.at("supply_bound_m3_per_day").int() == 650
+    expect report.at("wells").item(1).at("allowance_m3_per_day").int() == 150
+    expect report.at("wells").item(1).at("constrained_by").json() == `["Coast"]`
+    expect report.at("districts").item(1).at("worst_at").json() == `{"row":1,"column":5}`
+    expect report.at("settlement_mm").json() == "[[null,65,100,120,140]]"
+    expect report.at("aquifers")
+      .item(1)
+      .at("water_level_m")
+      .item(0)
+      .item(4)
+      .float()
+      .is_near(-7.64, 0.005)
+
+    refusal = run_command("strip.json --json --limit C=1")
+    expect refusal.exit_code == 1 and refusal.stdout == "" and refusal.stderr.contains("Coast")
+  })
+}
+
 test "damaged input doesn't crash or hang the program" (position: u16, new_byte: u8?) {
   var source = copy strip.bytes
   index = Int(position) % source.size

@@ -1,5 +1,6 @@
 // What the researchers provide: the ground, the districts and the wells. Lengths are in meters and
 // times in days, unless a name says otherwise.
+import json { Json }
 
 // Whole cubic meters per day. This bound and the next keep sinking within exact arithmetic.
 pub const max_amount = 1_000_000_000
@@ -34,6 +35,8 @@ pub data Scenario { basin: Basin, districts: List<District>, wells: List<Well> }
 
 // A cell as people name it, counting from 1 at the top left.
 pub data Position { row: Int, column: Int }
+
+pub Position is Json
 
 pub Position is Shown {
   fn text(self) -> LogLine { "row {@row}, column {@column}" }

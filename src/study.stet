@@ -1,4 +1,5 @@
 // Works a scenario through, from the water levels to a report.
+import json { Json }
 import ./allowances { Plan, Problem, Site }
 import ./compaction
 import ./flow { Flow }
@@ -21,6 +22,7 @@ pub type LandMap = List<List<F64?>>
 
 pub data AquiferResult { name: Text, water_level_m: LandMap }
 
+// No plan supplies more than `supply_bound_m3_per_day`.
 pub data Report {
   supply_m3_per_day: Int,
   supply_bound_m3_per_day: Int,
@@ -29,6 +31,8 @@ pub data Report {
   settlement_mm: LandMap,
   aquifers: List<AquiferResult>,
 }
+
+Report is Json
 
 // The protected minimums alone break the limits of these districts.
 pub data NoPlan { districts: List<DistrictResult> }
