@@ -1,0 +1,92 @@
+#!/usr/bin/env python3
+"""Runs a scenario of Jakarta's size, and checks the answer against the physics, cell by cell."""
+import json
+import math
+import os
+import random
+import subprocess
+
+SIDE, LAYERS, WELLS, CELL_SIZE = 120, 3, 4500, 250
+CONDUCTIVITY, STORAGE = 2e-4, 1e-3
+rng = random.Random(1)
+
+
+def grid(typical):
+    return [[typical * math.exp(rng.gauss(0, 0.3)) for _ in range(SIDE)] for _ in range(SIDE)]
+
+
+def district_at(row, column):
+    return row * 6 // SIDE * 7 + column * 7 // SIDE
+
+
+transmissivity = [grid(200) for _ in range(LAYERS)]
+thickness = [grid(30) for _ in range(LAYERS)]
+limits = [rng.randint(300, 400) for _ in range(42)]
+wells = [
+    {"name": f"well {number}", "row": rng.randint(2, SIDE), "column": rng.randint(1, SIDE),
+     "aquifer": str(rng.randrange(LAYERS)), "requested_m3_per_day": rng.randint(2, 200),
+     "minimum_m3_per_day": rng.randint(0, 2)}
+    for number in range(WELLS)
+]
+
+# The first row is sea. Every held level is 0, so a drawdown is just the negative of a level.
+scenario = {
+    "cell_size_m": CELL_SIZE,
+    "map": [" ".join(str(district_at(row, column)) if row else "~" for column in range(SIDE))
+            for row in range(SIDE)],
+    "districts": [{"code": str(n), "name": f"district {n}", "limit_mm": mm} for n, mm in enumerate(limits)],
+    "water_table_m": 0,
+    "aquifers": [
+        {"name": str(layer), "transmissivity_m2_per_day": transmissivity[layer], "coast_level_m": 0,
+         "clay_above": {"thickness_m": thickness[layer], "conductivity_m_per_day": CONDUCTIVITY,
+                        "specific_storage_per_m": STORAGE}}
+        for layer in range(LAYERS)
+    ],
+    "wells": wells,
+}
+
+run = subprocess.run([os.environ["PROGRAM"], "--json", "-"], input=json.dumps(scenario), text=True,
+                     stdout=subprocess.PIPE, check=True)
+report = json.loads(run.stdout)
+
+assert [well["name"] for well in report["wells"]] == [well["name"] for well in wells]
+pumped = {}
+for well, result in zip(wells, report["wells"]):
+    allowance = result["allowance_m3_per_day"]
+    assert type(allowance) is int
+    assert well["minimum_m3_per_day"] <= allowance <= well["requested_m3_per_day"]
+    assert bool(result["constrained_by"]) == (allowance < well["requested_m3_per_day"])
+    place = (int(well["aquifer"]), well["row"] - 1, well["column"] - 1)
+    pumped[place] = pumped.get(place, 0) + allowance
+
+supply = report["supply_m3_per_day"]
+assert supply == sum(pumped.values())
+assert supply <= report["supply_bound_m3_per_day"] <= supply * 1.0005
+
+
+def level(layer, row, column):
+    return 0 if layer < 0 or row == 0 else report["aquifers"][layer]["water_level_m"][row][column]
+
+
+def inflow(layer, row, column):
+    here, total = level(layer, row, column), 0
+    for r, c in ((row - 1, column), (row + 1, column), (row, column - 1), (row, column + 1)):
+        if r < SIDE and 0 <= c < SIDE:
+            resistance = 0.5 / transmissivity[layer][row][column] + 0.5 / transmissivity[layer][r][c]
+            total += (level(layer, r, c) - here) / resistance
+    for other, clay in ((layer - 1, layer), (layer + 1, layer + 1)):
+        if clay < LAYERS:
+            gradient = (level(other, row, column) - here) / thickness[clay][row][column]
+            total += CONDUCTIVITY * gradient * CELL_SIZE**2
+    return total
+
+
+for row in range(1, SIDE):
+    for column in range(SIDE):
+        sinking_mm = 0
+        for layer in range(LAYERS):
+            assert abs(inflow(layer, row, column) - pumped.get((layer, row, column), 0)) < 1e-8
+            drawdown = -(level(layer - 1, row, column) + level(layer, row, column)) / 2
+            sinking_mm += 1000 * STORAGE * thickness[layer][row][column] * drawdown
+        assert sinking_mm <= limits[district_at(row, column)] + 1e-6
+        assert -1e-6 <= report["settlement_mm"][row][column] - sinking_mm <= 0.001 + 1e-6
