@@ -20,6 +20,21 @@ pub fn read_scenario(source: [u8]) -> Scenario {
   Scenario { basin, districts, wells }
 }
 
+pub data BadScenario { place: Text, reason: Text }
+
+// A json.Error's own text is meant for a log, so it hides a misspelled name and gives no line.
+pub fn BadScenario.of(error: json.Error, source: [u8]) -> BadScenario {
+  place = if not error.path.is_empty() {
+    error.path
+  } else if error.offset is some(offset) {
+    "line {source.first_items(offset).count(byte => byte == '\n') + 1}"
+  } else {
+    "the scenario"
+  }
+
+  BadScenario { place, reason: "{error.reason}" }
+}
+
 fn refuse_repeats(list: Node, field: Str) {
   var seen = Set<Text>()
   for item in list.items() {

@@ -4,7 +4,7 @@ import json
 import system
 import ./compaction { Implausible }
 import ./flow { NoSupply }
-import ./input { BadLimit }
+import ./input { BadLimit, BadScenario }
 import ./printing
 import ./study { NoPlan }
 
@@ -30,7 +30,8 @@ fn complain(exit: Exit, message: Str) -> u8 {
 }
 
 fn answer(options: Options) -> Text {
-  var scenario = input.read_scenario(io.reader_or_stdin(options.scenario.path()).read_all())
+  source = io.reader_or_stdin(options.scenario.path()).read_all()
+  var scenario = input.read_scenario(source) catch e { fail BadScenario.of(e, source) }
   input.replace_limits(edit scenario.districts, options.limits)
   report = study.run(scenario)
   if options.json { return json.encode(report) + "\n" }
@@ -42,7 +43,7 @@ fn main() -> u8 {
   text = answer(options) catch e {
     return match e {
       io.Error(error) => complain(:bad_input, "{error}")
-      json.Error(error) => complain(:bad_input, "{error}")
+      BadScenario(bad) => complain(:bad_input, "{bad.place}: {bad.reason}")
       BadLimit(bad) => complain(:bad_input, "--limit {bad.setting}: {bad.reason}")
       NoSupply(dry) => complain(
         :bad_input,

@@ -73,11 +73,14 @@ test "bad input is explained" with scenarios {
   with_tool(() => {
     expect run_command("x") == refused(`"x": no such file or folder`)
     expect run_command("-", input: strip.replace(`"column": 5`, `"column": 6`))
-      == refused(`"wells[2].column": must be a whole number from 1 to 5`)
+      == refused(`wells[2].column: must be a whole number from 1 to 5`)
     expect run_command("-", input: strip.replace("~ C C H H", ". C C H H"))
       == refused("aquifer lower at row 1, column 5 has no path to the sea or the water table")
     expect run_command("-", input: strip.replace(`m2_per_day": 100`, `m2_per_day": 1e-9`))
       == refused("1 m3/day from well Port would sink the ground over a kilometer: check the units")
+    expect run_command("-", input: strip.replace("cell_size_m", "cell_size"))
+      == refused("cell_size: isn't allowed here. Did you mean cell_size_m?")
+    expect run_command("-", input: strip.replace("160}", "160},")).stderr.contains(": line 7: ")
     expect run_command("").exit_code == 2
   })
 }
