@@ -56,6 +56,11 @@ spec fn lists_each_well(results: [WellResult], scenario: Scenario) -> Bool {
 
 fn problem_of(scenario: Scenario, flow: Flow) -> Problem {
   claim if succeeds { result.demands == scenario.wells.map(well => well.demand) }
+  claim if succeeds {
+    every site in result.sites {
+      site.limit == scenario.districts[site.district].limit.units * 1_000_000_000
+    }
+  }
 
   var sites = List<Site>()
   for ground in scenario.basin.area.cells {
