@@ -14,3 +14,13 @@
 5. No well is cut without a reason: one more cubic meter would break the limit of each district named beside it, and of no other, and at least one is named.
 6. The plan supplies as much as any plan could. Where that isn't established, the report says how much more might be possible.
 7. The water levels balance: in every cell, what flows in is what flows out or is pumped.
+
+## Other rules
+- Sinking may reach a limit exactly.
+- Sinking is shown rounded up to 0.001 mm, so it looks over a limit only if it is.
+- A well's effect on a cell is rounded down to a femtometer, which leaves out less than 0.001 mm for each billion cubic meters per day.
+- The same scenario always gets the same plan, even where several supply as much.
+- With no plan, nothing is printed on standard output, even with `--json`.
+- The map has one digit for each land cell, in bands of a round size. Over 50 columns, it has no spaces.
+- Amounts go up to 1,000,000,000 m3/day, and limits up to 1,000,000 mm. Levels are within 1e15 m of zero. Other physical values are from 1e-15 to 1e15, and a transmissivity or specific storage may be 0.
+- These are refused as bad input: an unknown field, a repeated name or code, a district that isn't on the map, a well that isn't on land, ground with no path to the sea or the water table, and a well whose first cubic meter per day would sink the ground by over a kilometer.
