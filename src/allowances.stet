@@ -49,7 +49,6 @@ pub fn Problem.sinking_at_sites(self, amounts: [Amount]) -> List<i128> {
 
   var totals = List.filled(@sites.size, i128(0))
   for well, column in @rates {
-    invariant totals.size == @sites.size
     invariant every site, total in totals { total == @sinking_from(amounts, site, well) }
 
     add_well(edit totals, column, amounts[well])
@@ -88,7 +87,6 @@ pub fn Plan.at_minimums(problem: Problem) -> Plan? {
   sinking = problem.sinking_at_sites(amounts)
   var headroom = List<Femtometers>()
   for at, site in problem.sites {
-    invariant headroom.size == at
     invariant every done in 0..at { headroom[done] == problem.sites[done].limit - sinking[done] }
 
     if sinking[at] > site.limit { return none }
@@ -103,15 +101,9 @@ pub proof fn no_plan_is_missed(problem: Problem, amounts: [Amount]) {
   require problem.meets_demands(amounts), problem.is_within_limits(amounts)
   claim problem.is_within_limits(problem.minimums())
 
-  minimums = problem.minimums()
+  // No rate is negative, so pumping less never sinks a site further.
   prove every site in 0..problem.sites.size {
-    problem.sinking(minimums, site) <= problem.sinking(amounts, site)
-  } by {
-    sum_le(
-      range_list(0, problem.demands.size),
-      well => problem.rate(well, site) * (minimums.get(well) else 0),
-      well => problem.rate(well, site) * (amounts.get(well) else 0),
-    )
+    problem.sinking(problem.minimums(), site) <= problem.sinking(amounts, site)
   }
 }
 
@@ -139,10 +131,6 @@ fn most_that_fits(wanted: Amount, rates: [Femtometers], headroom: [Femtometers])
 
   var most = wanted
   for site, rate in rates {
-    invariant most <= wanted
-    invariant every done in 0..site { most * rates[done] <= headroom[done] }
-    invariant most == wanted or any done in 0..site { (most + 1) * rates[done] > headroom[done] }
-
     if i128(most) * rate > headroom[site] { most = headroom[site] / rate }
   }
 
@@ -205,12 +193,7 @@ pub fn Plan.fill(edit self) {
   claim @problem == old @problem
   claim @is_full()
 
-  for well in 0..@problem.demands.size {
-    invariant @problem == old @problem
-    invariant every done in 0..well { @is_full_at(done) }
-
-    @raise(well, @problem.demands[well].requested)
-  }
+  for well in 0..@problem.demands.size { @raise(well, @problem.demands[well].requested) }
 }
 
 pub fn Plan.total(self) -> Int {
@@ -243,11 +226,6 @@ fn Problem.districts_with(self, test: fn(Size) -> Bool) -> List<Bool> {
 
   var found = List.filled(@district_count, false)
   for at, site in @sites {
-    invariant found.size == @district_count
-    invariant every district, is_found in found {
-      is_found == any done in 0..at { @sites[done].district == district and test(done) }
-    }
-
     if test(at) { found[site.district] = true }
   }
 

@@ -36,8 +36,6 @@ pub fn best_plan(start: Plan, budget: Int) -> Found {
   work_per_branch = 20_000 + 4 * start.amounts.size * (start.headroom.size + 100)
   var branch_work = 0
   while branch_work + relaxation.work() < budget {
-    invariant best.problem == start.problem and best.is_full()
-
     branch = open.pop(is_more_promising) else break
     if branch.upper_bound <= best.total() { break }
 

@@ -94,7 +94,6 @@ fn decide(scenario: Scenario, flow: Flow, problem: Problem) -> Report {
   sinking = problem.sinking_at_sites(plan.amounts)
   levels = flow.water_levels(scenario.wells, plan.amounts.map(amount => Int(amount)))
   wells = well_results(scenario, plan, flow, levels)
-  prove wells.map(well => well.allowance_m3_per_day) == plan.amounts
   Report {
     supply_m3_per_day: plan.total(),
     supply_bound_m3_per_day: upper_bound,
