@@ -27,9 +27,11 @@ test "the wells' separate effects add up to the compression when they all pump" 
   for site, cell in basin.area.land_cells() {
     var expected = 0.0, above = 0.0, total = 0
     for layer, aquifer in basin.aquifers {
-      clay = aquifer.clay_above else panic("the samples have clay on every aquifer")
       below = before[flow.node(cell, layer)] - after[flow.node(cell, layer)]
-      expected += (above + below) / 2.0 * clay.thickness[cell] * clay.specific_storage[cell]
+      if aquifer.clay_above is some(clay) {
+        expected += (above + below) / 2.0 * clay.thickness[cell] * clay.specific_storage[cell]
+      }
+
       above = below
     }
 

@@ -1,6 +1,7 @@
 import math { tau }
+import random
 import ./input
-import ./samples { leaky_plain, random_scenario, well_at }
+import ./samples { are_neighbors, dry_cells, leaky_plain, random_basin, random_scenario, well_at }
 
 fn strip(map: Str, transmissivity: Str) -> Basin {
   text = `
@@ -26,6 +27,18 @@ test "ground that no water can reach is refused" {
   }
 }
 
+test "a basin is refused exactly when flooding it leaves a cell dry" (seed: u32) {
+  var rng = random.new(seed)
+  basin = random_basin(edit rng, 1)
+  dry = dry_cells(basin).map(cell => basin.area.position(cell))
+  _ = Flow.new(basin) catch refusal {
+    expect dry.has(refusal.position)
+    return
+  }
+
+  expect dry.is_empty()
+}
+
 // De Glee's solution is Q / (2 pi T) * K0(distance / leakage length). K0's values are from tables.
 test "the drawdown around a well in a leaky aquifer matches the textbook's" {
   flow = Flow.new(leaky_plain(41, 250.0))
@@ -43,22 +56,20 @@ fn net_inflow(basin: Basin, cell: Size, layer: Size, level_at: fn(Size, Size) ->
   here = level_at(cell, layer)
   var inflow = 0.0
   for other, ground in area.cells {
-    (a, b) = (area.position(cell), area.position(other))
-    if ground is :outside or (a.row - b.row).abs() + (a.column - b.column).abs() != 1 { continue }
+    if ground is :outside or not are_neighbors(area, cell, other) { continue }
     there = if ground is :sea { aquifer.coast_level[other] } else { level_at(other, layer) }
     resistance = 0.5 / aquifer.transmissivity[cell] + 0.5 / aquifer.transmissivity[other]
     inflow += (there - here) / resistance
   }
 
-  water_table = basin.water_table else panic("the samples have one")
   for below in layer..min(layer + 2, basin.aquifers.size) {
-    clay = basin.aquifers[below].clay_above else panic("the samples have clay on every aquifer")
+    clay = basin.aquifers[below].clay_above else continue
     there = if below > layer {
       level_at(cell, below)
     } else if layer > 0 {
       level_at(cell, layer - 1)
     } else {
-      water_table[cell]
+      (basin.water_table else panic("the top clay has one above it"))[cell]
     }
 
     inflow += clay.conductivity[cell] * (there - here) / clay.thickness[cell] * width * width

@@ -34,46 +34,111 @@ fn random_grid(edit rng: Rng, size: Size, typical: F64) -> Grid {
   List.filled_by(size, _ => typical * rng.normal().exp())
 }
 
-// Up to three aquifers under a ragged map, with two districts and up to `max_wells` wells.
-pub fn random_scenario(seed: u32, max_wells: Size) -> Scenario {
-  var rng = random.new(seed)
-  (rows, columns) = (rng.between(1, 5), rng.between(2, 6))
-  size = rows * columns
-  grounds: List<Ground> = [:outside, :sea, :land(0), :land(0), :land(1), :land(1)]
-  var area = Area { rows, columns, cells: List.filled_by(size, _ => grounds[rng.below(6)]) }
-  area.cells[0] = :land(0)
-  area.cells[size - 1] = :land(1)
+// For one layer in three, some cells are zero.
+fn patchy_grid(edit rng: Rng, size: Size, typical: F64) -> Grid {
+  share_of_zeros = [0.0, 0.0, 0.4][rng.below(3)]
+  random_grid(edit rng, size, typical)
+    .map(value => if rng.chance(share_of_zeros) { 0.0 } else { value })
+}
 
-  aquifers = List.filled_by(rng.between(1, 3), layer => Aquifer {
-    name: "aquifer {layer}",
-    transmissivity: random_grid(edit rng, size, 100.0),
-    coast_level: random_grid(edit rng, size, 0.5),
-    clay_above: Clay {
-      thickness: random_grid(edit rng, size, 20.0),
-      conductivity: random_grid(edit rng, size, 0.001),
-      specific_storage: random_grid(edit rng, size, 0.001),
-    },
+// A ragged map that has a cell of each district.
+fn random_area(edit rng: Rng, district_count: Size) -> Area {
+  (rows, columns) = (rng.between(1, 5), rng.between(2, 6))
+  if rows * columns < district_count { return random_area(edit rng, district_count) }
+
+  var cells = List.filled_by(rows * columns, cell => {
+    if cell < district_count { return Ground.land(cell) }
+    match rng.below(6) {
+      0 => Ground.outside
+      1 => Ground.sea
+      else => Ground.land(rng.below(district_count))
+    }
   })
 
-  land = area.land_cells()
+  rng.shuffle(edit cells)
+  Area { rows, columns, cells }
+}
+
+// Up to three aquifers, with or without a water table. Water may not reach all of them.
+pub fn random_basin(edit rng: Rng, district_count: Size) -> Basin {
+  area = random_area(edit rng, district_count)
+  size = area.cells.size
+  water_table: Grid? = if rng.chance(0.4) { random_grid(edit rng, size, 3.0) } else { none }
+  aquifers = List.filled_by(rng.between(1, 3), layer => {
+    clay = Clay {
+      thickness: random_grid(edit rng, size, 20.0),
+      conductivity: random_grid(edit rng, size, 0.001),
+      specific_storage: patchy_grid(edit rng, size, 0.001),
+    }
+
+    Aquifer {
+      name: "aquifer {layer}",
+      transmissivity: patchy_grid(edit rng, size, 100.0),
+      coast_level: random_grid(edit rng, size, 0.5),
+      clay_above: if layer > 0 or water_table is not none { clay } else { none },
+    }
+  })
+
+  Basin { area, cell_size: 500.0, water_table, aquifers }
+}
+
+pub fn are_neighbors(area: Area, cell: Size, other: Size) -> Bool {
+  (a, b) = (area.position(cell), area.position(other))
+  (a.row - b.row).abs() + (a.column - b.column).abs() == 1
+}
+
+// Returns the land cells that no water reaches, by flooding inland from the sea. Every clay leaks,
+// so water that reaches one of a cell's aquifers reaches them all.
+pub fn dry_cells(basin: Basin) -> List<Size> {
+  if basin.water_table is not none { return [] }
+
+  var dry = basin.area.land_cells(), wet = List<Size>()
+  for cell, ground in basin.area.cells {
+    if ground is :sea { wet.push(cell) }
+  }
+
+  while wet.pop() is some(source) {
+    reached = dry.filter(
+      cell => are_neighbors(basin.area, source, cell)
+        and basin.aquifers.any(
+          aquifer => aquifer.transmissivity[source] > 0.0 and aquifer.transmissivity[cell] > 0.0
+        )
+    )
+    dry.retain(cell => not reached.has(cell))
+    wet.extend(reached)
+  }
+
+  dry
+}
+
+// A scenario that the command accepts, with up to four districts and up to `max_wells` wells.
+pub fn random_scenario(seed: u32, max_wells: Size) -> Scenario {
+  var rng = random.new(seed)
+  district_count = rng.between(1, 4)
+  var basin = random_basin(edit rng, district_count)
+  while not dry_cells(basin).is_empty() { basin = random_basin(edit rng, district_count) }
+
+  land = basin.area.land_cells()
   wells = List.filled_by(rng.between(0, max_wells), index => {
     minimum = rng.below(3)
     Well {
       name: "well {index}",
       cell: land[rng.below(land.size)],
-      aquifer: rng.below(aquifers.size),
+      aquifer: rng.below(basin.aquifers.size),
       demand: Demand { minimum, requested: minimum + rng.below(7) },
     }
   })
 
-  districts = ["A", "B"].map(code => District {
-    code,
-    name: "District {code}",
-    limit: Limit.of(scenario.Millimeters.units(rng.below(4000))) else panic("it's under 4 mm"),
+  districts = ["A", "B", "C", "D"][..district_count].map(code => {
+    micrometers = if rng.chance(0.05) { 0 } else { rng.below(4000) }
+    District {
+      code,
+      name: "District {code}",
+      limit: Limit.of(scenario.Millimeters.units(micrometers)) else panic("it's under 4 mm"),
+    }
   })
 
-  water_table = random_grid(edit rng, size, 3.0)
-  Scenario { basin: Basin { area, cell_size: 500.0, water_table, aquifers }, districts, wells }
+  Scenario { basin, districts, wells }
 }
 
 // A problem whose minimums fit. Rates are coarse for some seeds, so that ties are common.

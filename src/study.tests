@@ -6,9 +6,11 @@ fn sinking_mm(scenario: Scenario, amounts: [Int], cell: Size) -> F64 {
   (before, after) = (flow.water_levels([], []), flow.water_levels(scenario.wells, amounts))
   var total = 0.0, above = 0.0
   for layer, aquifer in scenario.basin.aquifers {
-    clay = aquifer.clay_above else panic("the samples have clay on every aquifer")
     below = before[flow.node(cell, layer)] - after[flow.node(cell, layer)]
-    total += 1000.0 * (above + below) / 2.0 * clay.thickness[cell] * clay.specific_storage[cell]
+    if aquifer.clay_above is some(clay) {
+      total += 1000.0 * (above + below) / 2.0 * clay.thickness[cell] * clay.specific_storage[cell]
+    }
+
     above = below
   }
 
@@ -48,7 +50,7 @@ test "the outcome agrees with solving the levels directly" (seed: u32) {
   }
 
   area = sample.basin.area
-  var worst = [0.0, 0.0]
+  var worst = sample.districts.map(_ => 0.0)
   for cell, ground in area.cells {
     mapped = report.settlement_mm[cell / area.columns][cell % area.columns]
     expect (mapped is not none) == (ground is :land(_))
@@ -62,5 +64,43 @@ test "the outcome agrees with solving the levels directly" (seed: u32) {
     expect district.worst_sinking_mm == worst[index]
     expect report.settlement_mm[district.worst_at.row - 1][district.worst_at.column - 1]
       == worst[index]
+    expect area.cells[(district.worst_at.row - 1) * area.columns + district.worst_at.column - 1]
+      == :land(index)
   }
+}
+
+// A change to the samples could otherwise leave the generated tests with only easy cases.
+test "the samples have every kind of ground and of outcome" {
+  var kinds = Set<Text>()
+  for seed in 0..200 {
+    sample = random_scenario(u32(seed), 6)
+    report = run(sample) catch NoPlan(refusal) {
+      if 1 < refusal.districts.size < sample.districts.size { kinds.add("some districts broken") }
+      continue
+    }
+
+    if report.wells.all(well => well.constrained_by.is_empty()) { continue }
+    kinds.add("{sample.districts.size} districts")
+    kinds.add(if sample.basin.water_table is none { "no water table" } else { "a water table" })
+    if report.wells.any(well => well.constrained_by.size > 1) { kinds.add("two constraints") }
+    for aquifer in sample.basin.aquifers {
+      if aquifer.transmissivity.has(0.0) { kinds.add("no transmissivity") }
+      if aquifer.clay_above is some(clay) and clay.specific_storage.has(0.0) {
+        kinds.add("no storage")
+      }
+    }
+  }
+
+  expect kinds.keys().sorted() == [
+    "1 districts",
+    "2 districts",
+    "3 districts",
+    "4 districts",
+    "a water table",
+    "no storage",
+    "no transmissivity",
+    "no water table",
+    "some districts broken",
+    "two constraints",
+  ]
 }
