@@ -30,5 +30,13 @@ test ! -s out
 expect_exit 2 "$PROGRAM" missing
 expect_text err 'no such file or folder'
 
+# Every write to /dev/full fails, as on a full disk. Not every system has it.
+if [ -c /dev/full ]; then
+  to_full_disk() { "$@" > /dev/full; }
+  expect_exit 3 to_full_disk "$PROGRAM" "$examples/strip.json"
+  expect_text err 'the output is incomplete'
+  expect_exit 3 to_full_disk "$PROGRAM" "$examples/jakarta.json" --json
+fi
+
 expect_exit 0 "$PROGRAM" --help
 expect_text out usage

@@ -1,0 +1,56 @@
+import ./samples { random_scenario }
+import ./scenario { Position }
+
+test "the summary says how much more might be possible, if anything is" {
+  sample = random_scenario(0, 0)
+  var report = study.run(sample)
+  report.wells = [
+    WellResult {
+      name: "Mill",
+      minimum_m3_per_day: 0,
+      requested_m3_per_day: 9000,
+      allowance_m3_per_day: 5000,
+      water_level_m: 0.0,
+      constrained_by: ["District A"],
+    },
+  ]
+
+  report.supply_m3_per_day = 5000
+  for (bound, verdict) in [
+    (5000, "No plan supplies more."),
+    (5001, "The best possible plan supplies at most 1 more."),
+    (6200, "The best possible plan supplies at most 1,200 more."),
+  ] {
+    report.supply_bound_m3_per_day = bound
+    expect report_text(sample.basin.area, report).lines()[0]
+      == "Supply: 5,000 of the 9,000 m3/day requested. {verdict}"
+  }
+}
+
+// Returns the rows under the table's headings, with one space between words.
+fn rows_after(title: Str, text: Str) -> List<Text> {
+  (_, some(rest)) = text.cut_text(title + "\n") else panic("the table is printed")
+  rest.cut_text("\n\n").0.lines()[1..].map(line => line.words().list().join(" "))
+}
+
+fn district_row(district: DistrictResult) -> Text {
+  Position { row, column } = district.worst_at
+  worst = district.worst_sinking_mm.to_fixed(3)
+  "{district.name} {district.limit_mm} {worst} row {row}, column {column}"
+}
+
+test "every well and district is printed once, with all that was found" (seed: u32) {
+  sample = random_scenario(seed, 6)
+  report = study.run(sample) catch NoPlan(refusal) {
+    expect rows_after("in mm", refusal_text(refusal)) == refusal.districts.map(district_row)
+    return
+  }
+
+  text = report_text(sample.basin.area, report)
+  expect rows_after("Eventual sinking, in mm", text) == report.districts.map(district_row)
+  expect rows_after("Allowances, in m3/day", text) == report.wells.map(well => {
+    amounts = "{well.minimum_m3_per_day} {well.requested_m3_per_day} {well.allowance_m3_per_day}"
+    districts = if well.constrained_by.is_empty() { "-" } else { well.constrained_by.join(", ") }
+    "{well.name} {amounts} {well.water_level_m.to_fixed(2)} {districts}"
+  })
+}
