@@ -1,3 +1,6 @@
+import ./samples { random_scenario }
+import ./study
+
 const valid = `
   {
     "cell_size_m": 100,
@@ -29,6 +32,74 @@ test "a scenario is read" {
     == Well { name: "A", cell: 5, aquifer: 0, demand: Demand { minimum: 5, requested: 90 } }
   expect "{read.basin.aquifers[0].transmissivity}" == "[10, 20, 30, NaN, 50, 60]"
   expect read.basin.aquifers[0].coast_level[0] == -0.5
+}
+
+fn grid_json(grid: Grid, area: Area) -> Text {
+  json.encode(grid.chunks(area.columns).map(row => copy row))
+}
+
+fn aquifer_json(aquifer: Aquifer, area: Area) -> Text {
+  object = json.object()
+    .put("name", aquifer.name)
+    .raw("transmissivity_m2_per_day", grid_json(aquifer.transmissivity, area))
+    .raw("coast_level_m", grid_json(aquifer.coast_level, area))
+  clay = aquifer.clay_above else return object.finish()
+  clay_object = json.object()
+    .raw("thickness_m", grid_json(clay.thickness, area))
+    .raw("conductivity_m_per_day", grid_json(clay.conductivity, area))
+    .raw("specific_storage_per_m", grid_json(clay.specific_storage, area))
+  object.object("clay_above", clay_object).finish()
+}
+
+// Writes a scenario as README.md describes it.
+fn scenario_json(sample: Scenario) -> Text {
+  (basin, area) = (sample.basin, sample.basin.area)
+  words: List<Text> = area.cells.map(ground => match ground {
+    :outside => "."
+    :sea => "~"
+    :land(district) => "{sample.districts[district].code}"
+  })
+
+  districts = sample.districts.map(
+    district => json.object()
+      .put("code", district.code)
+      .put("name", district.name)
+      .put("limit_mm", district.limit)
+      .finish()
+  )
+  wells = sample.wells.map(
+    well => json.object()
+      .put("name", well.name)
+      .put("row", area.position(well.cell).row)
+      .put("column", area.position(well.cell).column)
+      .put("aquifer", basin.aquifers[well.aquifer].name)
+      .put("requested_m3_per_day", well.demand.requested)
+      .put("minimum_m3_per_day", well.demand.minimum)
+      .finish()
+  )
+  json.object()
+    .put("cell_size_m", basin.cell_size)
+    .put("map", words.chunks(area.columns).map(row => row.join(" ")))
+    .raw("water_table_m", basin.water_table.map(levels => grid_json(levels, area)) else "null")
+    .raw_list("districts", districts)
+    .raw_list("aquifers", basin.aquifers.map(aquifer => aquifer_json(aquifer, area)))
+    .raw_list("wells", wells)
+    .finish()
+}
+
+// The reader puts NaN in cells that it calls unused, so equal reports also show that they are.
+test "a scenario that's written out and read back has the same outcome" (seed: u32) {
+  sample = random_scenario(seed, 6)
+  read = read_scenario(scenario_json(sample))
+  expect read.basin.area == sample.basin.area
+  expect read.districts == sample.districts and read.wells == sample.wells
+
+  report = study.run(sample) catch study.NoPlan(refusal) {
+    expect study.run(read) fails study.NoPlan { districts } and districts == refusal.districts
+    return
+  }
+
+  expect study.run(read) == report
 }
 
 // Returns the message for the valid scenario with one part replaced.
@@ -63,6 +134,14 @@ test "mistakes in the layers are located" {
     == "water_table_m: is needed, since the top aquifer has clay above it"
   expect message("}],", `}, {"name": "deep", "transmissivity_m2_per_day": 1, "coast_level_m": 0}],`)
     == "aquifers[1].clay_above: is needed, since there's water above it"
+  expect message(
+    `"clay_above": {`,
+    `"clay_above": null}, {"name": "deep", "transmissivity_m2_per_day": 1, "coast_level_m": 0, "clay_above": {`,
+  ) == "aquifers[0].clay_above: is needed, since there's water above it"
+  expect message("}],", `}, {"name": "sand", "transmissivity_m2_per_day": 1, "coast_level_m": 0}],`)
+    == "aquifers[1].name: is used twice"
+  expect message("-0.5", each("-1.1e15", "1.1e15"))
+    == "aquifers[0].coast_level_m: must be from -1e15 to 1e15"
   expect message("clay_above", "clay_abov").contains("clay_abov")
 }
 
@@ -78,4 +157,17 @@ test "mistakes in the wells are located" {
   expect message(": 90", ": 4") == "wells[0]: has a minimum that's more than its request"
   expect message(": 90", each(": 90.5", ": -1", ": 1000000001"))
     .starts_with("wells[0].requested_m3_per_day: ")
+}
+
+test "an unknown field is refused in every object" {
+  field = each(`"map"`, `"code"`, `"coast_level_m"`, `"thickness_m"`, `"row"`)
+  expect message(field, `"extra": 1, ` + field).contains("extra: isn't allowed here")
+}
+
+test "values at the ends of their ranges are accepted" {
+  expect message(": 90", each(": 5", ": 1000000000")) == "accepted"
+  expect message("12.5", each("0", "1000000")) == "accepted"
+  expect message("50, 60", each("50, 0", "50, 1e-15", "50, 1e15")) == "accepted"
+  expect message("-0.5", each("-1e15", "1e15")) == "accepted"
+  expect message("12.5", "1000000.001") == "districts[0].limit_mm: must be 0 to 1000000"
 }
