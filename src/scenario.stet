@@ -46,7 +46,10 @@ pub fn Area.position(self, cell: Size) -> Position {
   Position { row: cell / @columns + 1, column: cell % @columns + 1 }
 }
 
+// Returns every land cell once, in order. A cell's place in this list is its number as a site.
 pub fn Area.land_cells(self) -> List<Size> {
+  claim result == range_list(0, @cells.size).filter(cell => @cells[cell] is :land(_))
+
   var land = List<Size>()
   for cell, ground in @cells {
     if ground is :land(_) { land.push(cell) }

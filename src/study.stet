@@ -41,10 +41,31 @@ const femtometers_per_micrometer = 1_000_000_000
 
 pub fn run(scenario: Scenario) -> Report {
   claim if succeeds { lists_each_well(result.wells, scenario) }
+  claim if succeeds {
+    problem = problem_of(scenario, Flow.new(scenario.basin))
+    problem.is_within_limits(result.allowances())
+  }
+
+  claim if Flow.new(scenario.basin) returns flow and problem_of(scenario, flow) returns problem {
+    succeeds == problem.is_within_limits(problem.minimums())
+  }
+
+  // The harm to rule out, in the map's own terms: no land sinks past its district's limit.
+  claim if succeeds {
+    rates = compaction.sinking_rates(scenario.basin, Flow.new(scenario.basin), scenario.wells)
+    every site, cell in scenario.basin.area.land_cells() {
+      scenario.basin.area.cells[cell] is :land(district)
+        and range_list(0, scenario.wells.size)
+            .sum(well => rates[well][site] * result.wells[well].allowance_m3_per_day)
+          <= scenario.districts[district].limit.units * 1_000_000_000
+    }
+  }
 
   flow = Flow.new(scenario.basin)
   decide(scenario, flow, problem_of(scenario, flow))
 }
+
+spec fn Report.allowances(self) -> List<Amount> { @wells.map(well => well.allowance_m3_per_day) }
 
 // Every well appears once, in order, with an allowance from its minimum to its request.
 spec fn lists_each_well(results: [WellResult], scenario: Scenario) -> Bool {
@@ -54,20 +75,32 @@ spec fn lists_each_well(results: [WellResult], scenario: Scenario) -> Bool {
   }
 }
 
+// There's a site for each land cell, under that cell's district and its limit.
 fn problem_of(scenario: Scenario, flow: Flow) -> Problem {
+  claim if succeeds { result.district_count == scenario.districts.size }
   claim if succeeds { result.demands == scenario.wells.map(well => well.demand) }
+  claim if succeeds {
+    result.rates == compaction.sinking_rates(scenario.basin, flow, scenario.wells)
+  }
+
+  claim if succeeds {
+    land = scenario.basin.area.land_cells()
+    result.sites.size == land.size and every at, cell in land {
+      scenario.basin.area.cells[cell] == :land(result.sites[at].district)
+    }
+  }
+
   claim if succeeds {
     every site in result.sites {
       site.limit == scenario.districts[site.district].limit.units * 1_000_000_000
     }
   }
 
-  var sites = List<Site>()
-  for ground in scenario.basin.area.cells {
-    :land(district) = ground else continue
-    limit = scenario.districts[district].limit.units * femtometers_per_micrometer
-    sites.push(Site { district, limit })
-  }
+  area = scenario.basin.area
+  sites = area.land_cells().map(cell => {
+    :land(district) = area.cells[cell] else panic("a land cell is in a district")
+    Site { district, limit: scenario.districts[district].limit.units * femtometers_per_micrometer }
+  })
 
   Problem {
     district_count: scenario.districts.size,
@@ -81,9 +114,7 @@ fn decide(scenario: Scenario, flow: Flow, problem: Problem) -> Report {
   proved require problem.demands == scenario.wells.map(well => well.demand)
   claim succeeds == problem.is_within_limits(problem.minimums())
   claim if succeeds { lists_each_well(result.wells, scenario) }
-  claim if succeeds {
-    problem.is_within_limits(result.wells.map(well => well.allowance_m3_per_day))
-  }
+  claim if succeeds { problem.is_within_limits(result.allowances()) }
 
   start = Plan.at_minimums(problem) else {
     districts = district_results(scenario, problem, problem.sinking_at_sites(problem.minimums()))
