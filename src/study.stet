@@ -43,11 +43,15 @@ pub fn run(scenario: Scenario) -> Report {
   claim if succeeds { lists_each_well(result.wells, scenario) }
   claim if succeeds {
     problem = problem_of(scenario, Flow.new(scenario.basin))
-    problem.is_within_limits(result.allowances())
+    problem.is_within_limits(result.allowances()) and explains_each_cut(result, scenario, problem)
+  }
+
+  claim if fails NoPlan(refusal) {
+    names_broken_districts(refusal, scenario, problem_of(scenario, Flow.new(scenario.basin)))
   }
 
   claim if Flow.new(scenario.basin) returns flow and problem_of(scenario, flow) returns problem {
-    succeeds == problem.is_within_limits(problem.minimums())
+    if problem.is_within_limits(problem.minimums()) { succeeds } else { fails NoPlan(_) }
   }
 
   // The harm to rule out, in the map's own terms: no land sinks past its district's limit.
@@ -73,6 +77,39 @@ spec fn lists_each_well(results: [WellResult], scenario: Scenario) -> Bool {
     results[at].name == well.name
       and well.demand.minimum <= results[at].allowance_m3_per_day <= well.demand.requested
   }
+}
+
+// The names of the districts that pass the test, in the scenario's order.
+spec fn district_names(scenario: Scenario, test: fn(Int) -> Bool) -> List<Text> {
+  range_list(0, scenario.districts.size).filter(test).map(at => scenario.districts[at].name)
+}
+
+spec fn constraining_districts(
+  scenario: Scenario,
+  problem: Problem,
+  amounts: [Amount],
+  well: Int,
+) -> List<Text> {
+  opaque
+
+  require 0 <= well < amounts.size, amounts.size == problem.demands.size
+
+  district_names(scenario, district => problem.constrains(amounts, well, district))
+}
+
+// Each well has the names of exactly the districts that constrain it, and has some if it's cut.
+spec fn explains_each_cut(report: Report, scenario: Scenario, problem: Problem) -> Bool {
+  report.wells.size == problem.demands.size and every at, well in report.wells {
+    is_cut = well.allowance_m3_per_day < problem.demands[at].requested
+    well.constrained_by == constraining_districts(scenario, problem, report.allowances(), at)
+      and well.constrained_by.is_empty() == not is_cut
+  }
+}
+
+spec fn names_broken_districts(refusal: NoPlan, scenario: Scenario, problem: Problem) -> Bool {
+  refusal.districts.size > 0
+    and refusal.districts.map(district => district.name)
+      == district_names(scenario, district => problem.breaks(problem.minimums(), district))
 }
 
 // There's a site for each land cell, under that cell's district and its limit.
@@ -112,13 +149,16 @@ fn problem_of(scenario: Scenario, flow: Flow) -> Problem {
 
 fn decide(scenario: Scenario, flow: Flow, problem: Problem) -> Report {
   proved require problem.demands == scenario.wells.map(well => well.demand)
+  proved require problem.district_count == scenario.districts.size
   claim succeeds == problem.is_within_limits(problem.minimums())
   claim if succeeds { lists_each_well(result.wells, scenario) }
   claim if succeeds { problem.is_within_limits(result.allowances()) }
+  claim if succeeds { explains_each_cut(result, scenario, problem) }
+  claim if fails refusal { names_broken_districts(refusal, scenario, problem) }
 
   start = Plan.at_minimums(problem) else {
     districts = district_results(scenario, problem, problem.sinking_at_sites(problem.minimums()))
-    fail NoPlan { districts: selected(districts, problem.broken_by_minimums()) }
+    fail NoPlan { districts: flagged(problem.broken_by_minimums()).map(at => districts[at]) }
   }
 
   Found { plan, upper_bound } = search.best_plan(start, search.usual_budget)
@@ -138,25 +178,42 @@ fn decide(scenario: Scenario, flow: Flow, problem: Problem) -> Report {
   }
 }
 
-fn selected<T: Copy>(items: [T], is_selected: [Bool]) -> List<T> {
-  require items.size == is_selected.size
+// Returns the positions of the flags that are set.
+fn flagged(flags: [Bool]) -> List<Size> {
+  claim result == range_list(0, flags.size).filter(at => flags[at])
+  claim result.is_empty() == not flags.has(true)
 
-  var found = List<T>()
-  for at, item in items {
-    if is_selected[at] { found.push(item) }
+  var found = List<Size>()
+  for at, is_set in flags {
+    if is_set { found.push(at) }
   }
 
   found
 }
 
+// Returns the names of the districts that constrain this well.
+fn constraint_names(scenario: Scenario, plan: Plan, well: Size) -> List<Text> {
+  proved require plan.problem.district_count == scenario.districts.size, plan.is_full()
+  require well < plan.amounts.size
+  claim result == constraining_districts(scenario, plan.problem, plan.amounts, well)
+  claim result.is_empty() == (plan.amounts[well] == plan.problem.demands[well].requested)
+
+  flagged(plan.constraints(well)).map(district => scenario.districts[district].name)
+}
+
 fn well_results(scenario: Scenario, plan: Plan, flow: Flow, levels: [F64]) -> List<WellResult> {
+  proved require plan.problem.district_count == scenario.districts.size, plan.is_full()
   require plan.amounts.size == scenario.wells.size
   claim result.size == scenario.wells.size
   claim every at, well in result {
     well.name == scenario.wells[at].name and well.allowance_m3_per_day == plan.amounts[at]
   }
 
-  district_names = scenario.districts.map(district => district.name)
+  claim every at, well in result {
+    well.constrained_by == constraining_districts(scenario, plan.problem, plan.amounts, at)
+      and well.constrained_by.is_empty() == (plan.amounts[at] == plan.problem.demands[at].requested)
+  }
+
   List.filled_by(scenario.wells.size, at => {
     well = scenario.wells[at]
     WellResult {
@@ -165,7 +222,7 @@ fn well_results(scenario: Scenario, plan: Plan, flow: Flow, levels: [F64]) -> Li
       requested_m3_per_day: well.demand.requested,
       allowance_m3_per_day: plan.amounts[at],
       water_level_m: levels[flow.node(well.cell, well.aquifer)],
-      constrained_by: selected(district_names, plan.constraints(at)),
+      constrained_by: constraint_names(scenario, plan, at),
     }
   })
 }
@@ -176,6 +233,9 @@ fn to_millimeters(femtometers: i128) -> F64 {
 }
 
 fn district_results(scenario: Scenario, problem: Problem, sinking: [i128]) -> List<DistrictResult> {
+  claim result.size == scenario.districts.size
+  claim every at, district in result { district.name == scenario.districts[at].name }
+
   var worst: List<Size?> = List.filled(scenario.districts.size, none)
   for at, site in problem.sites {
     if worst[site.district] is some(other) and sinking[other] >= sinking[at] { continue }
