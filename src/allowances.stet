@@ -107,6 +107,13 @@ pub proof fn no_plan_is_missed(problem: Problem, amounts: [Amount]) {
   }
 }
 
+// The rival's amounts obey the rules too, and none of them is less than this plan's.
+pub spec fn Plan.can_grow_to(self, rival: [Amount]) -> Bool {
+  @problem.meets_demands(rival)
+    and @problem.is_within_limits(rival)
+    and every well, amount in @amounts { amount <= rival[well] }
+}
+
 // The most that this well could be allowed while the others keep their amounts.
 pub fn Plan.ceiling(self, well: Size) -> Amount {
   require well < @amounts.size

@@ -2,12 +2,9 @@
 //
 // Every site is a constraint, but few of them matter. So the tableau starts with none, takes in
 // some that are over their limits, and drops those that have room, until none is over.
-import math
 import ./allowances { Plan }
+import ./bounds { Price, Span }
 import ./tableau { Column, Tableau, Variable }
-
-// The amounts that a well may have, including both ends.
-pub data Span { low: Int, high: Int } where low <= high
 
 // A well's variable has the well's number, and holds its amount. The sites' variables follow. Each
 // holds how far the site is past its limit, in units of its largest rate, so that rounding errors
@@ -44,9 +41,8 @@ pub fn Relaxation.amounts(self) -> List<F64> {
   amounts
 }
 
-// Finds the best amounts within these spans, starting from the last solution. Returns a total that
-// no plan within the spans can exceed.
-pub fn Relaxation.solve(edit self, spans: [Span]) -> Int {
+// Finds the best amounts within these spans, starting from the last solution.
+pub fn Relaxation.solve(edit self, spans: [Span]) {
   require spans.size == @well_count()
 
   @set_spans(spans)
@@ -65,8 +61,6 @@ pub fn Relaxation.solve(edit self, spans: [Span]) -> Int {
       @add_site(worst)
     }
   }
-
-  @upper_bound(spans)
 }
 
 fn Relaxation.set_spans(edit self, spans: [Span]) {
@@ -119,29 +113,14 @@ fn Relaxation.add_site(edit self, variable: Variable) {
   @tableau.add_row(variable, id => weights.get(id) else 0.0)
 }
 
-// Puts a price on the headroom at each site that's at its limit. No plan can supply more than all
-// that headroom is worth, plus what each well gains beyond the price of what it uses. That's true
-// of any prices that aren't negative, and the rest is read from the problem. So an error in the
-// tableau can make this bound loose, but not wrong.
-fn Relaxation.upper_bound(self, spans: [Span]) -> Int {
-  var prices = List<(Size, F64)>()
+// Returns how much supply another femtometer of headroom would add, at each site that's at its
+// limit.
+pub fn Relaxation.prices(self) -> List<Price> {
+  var prices = List<Price>()
   for column in @tableau.columns {
     site = Size.of(column.variable.id - @well_count()) else continue
-    if column.gain > 0.0 { prices.push((site, column.gain / @units[site])) }
+    if column.gain > 0.0 { prices.push(Price.near(site, column.gain / @units[site])) }
   }
 
-  var bound = math.sum_of(prices, ((site, price)) => price * F64(@start.headroom[site]))
-  var magnitude = bound
-  for well, span in spans {
-    cost = math.sum_of(prices, ((site, price)) => price * F64(@start.problem.rates[well][site]))
-    (least, most) = (F64(span.low - @start.amounts[well]), F64(span.high - @start.amounts[well]))
-    bound += (1.0 - cost) * if cost < 1.0 { most } else { least }
-    magnitude += (1.0 + cost) * most
-  }
-
-  rounding_error = F64.epsilon() * F64(prices.size + spans.size + 8) * magnitude
-  plain_bound = spans.sum(span => span.high)
-  most_extra = (bound + rounding_error).floor().to_int(high: plain_bound - @start.total())
-    else return plain_bound
-  @start.total() + most_extra
+  prices
 }

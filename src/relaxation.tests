@@ -1,9 +1,15 @@
+import math
 import ./allowances { Problem, Site }
 import ./samples { best_total_by_trial, random_problem }
 import ./scenario { Demand }
 
 fn whole_spans(problem: Problem) -> List<Span> {
   problem.demands.map(demand => Span { low: demand.minimum, high: demand.requested })
+}
+
+fn Relaxation.bound_within(edit self, spans: [Span]) -> Int {
+  @solve(spans)
+  bounds.supply_bound(@start, spans, @prices())
 }
 
 test "two wells share two limits, and then follow a narrower span" {
@@ -16,10 +22,10 @@ test "two wells share two limits, and then follow a narrower span" {
 
   start = Plan.at_minimums(problem) else panic("the minimums fit")
   var relaxation = Relaxation.new(start)
-  expect relaxation.solve(whole_spans(problem)) == 13
+  expect relaxation.bound_within(whole_spans(problem)) == 13
   expect relaxation.amounts().all(amount => amount.is_near(20.0 / 3.0, 1e-12))
 
-  expect relaxation.solve([Span { low: 1, high: 4 }, Span { low: 2, high: 10 }]) == 12
+  expect relaxation.bound_within([Span { low: 1, high: 4 }, Span { low: 2, high: 10 }]) == 12
   expect relaxation.amounts()[1].is_near(8.0, 1e-12)
 }
 
@@ -28,7 +34,7 @@ test "no plan exceeds the bound" (seed: u32) {
   start = Plan.at_minimums(problem) else panic("the minimums fit")
   var relaxation = Relaxation.new(start)
   best = best_total_by_trial(problem) else panic("the minimums fit")
-  expect relaxation.solve(whole_spans(problem)) >= best
+  expect relaxation.bound_within(whole_spans(problem)) >= best
 }
 
 // Amounts that fit and reach the bound are the best there are.
@@ -41,7 +47,7 @@ test "the amounts fit, and reach the bound" (seed: u32) {
   })
 
   var relaxation = Relaxation.new(start)
-  bound = relaxation.solve(spans)
+  bound = relaxation.bound_within(spans)
   amounts = relaxation.amounts()
   expect F64(bound) - 1e-5 <= amounts.sum() < F64(bound + 1)
   for well, span in spans {

@@ -4,7 +4,8 @@
 // Winning that back can take exponential time, so the search stops after a fixed amount of work,
 // and says what it couldn't rule out. It only proposes amounts, and Plan decides what's allowed.
 import ./allowances { Plan }
-import ./relaxation { Relaxation, Span }
+import ./bounds { Span, supply_bound }
+import ./relaxation { Relaxation }
 
 // No plan supplies more than `upper_bound`.
 pub data Found { plan: Plan, upper_bound: Int }
@@ -43,7 +44,8 @@ pub fn best_plan(start: Plan, budget: Int) -> Found {
     var spans = copy whole
     for (well, span) in branch.narrowed { spans[well] = span }
     lowest = at_low_ends(start, spans) else continue
-    upper_bound = min(branch.upper_bound, relaxation.solve(spans))
+    relaxation.solve(spans)
+    upper_bound = min(branch.upper_bound, supply_bound(lowest, spans, relaxation.prices()))
     if upper_bound <= best.total() { continue }
 
     amounts = relaxation.amounts()
