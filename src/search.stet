@@ -10,12 +10,12 @@ import ./relaxation { Relaxation }
 // No plan supplies more than `upper_bound`.
 pub data Found { plan: Plan, upper_bound: Int }
 
-// The plans that remain once some wells' spans are narrowed. Later entries replace earlier ones.
-type Branch { narrowed: List<(Size, Span)>, upper_bound: Int }
+// The plans whose amounts are within these spans, which have been split `depth` times.
+type Branch { spans: List<Span>, depth: Int, upper_bound: Int }
 
 // Among equal bounds, the shallowest goes first, since the depth can be as large as a request.
 fn is_more_promising(a: Branch, b: Branch) -> Bool {
-  (-a.upper_bound, a.narrowed.size) < (-b.upper_bound, b.narrowed.size)
+  (-a.upper_bound, a.depth) < (-b.upper_bound, b.depth)
 }
 
 // About a second of arithmetic. Counting steps and not time gives the same plan on every machine.
@@ -33,7 +33,10 @@ pub fn best_plan(start: Plan, budget: Int) -> Found {
 
   var best = copy start, relaxation = Relaxation.new(start), open = Heap<Branch>()
   best.fill()
-  open.push(Branch { narrowed: [], upper_bound: whole.sum(span => span.high) }, is_more_promising)
+  open.push(
+    Branch { spans: whole, depth: 0, upper_bound: whole.sum(span => span.high) },
+    is_more_promising,
+  )
   work_per_branch = 20_000 + 4 * start.amounts.size * (start.headroom.size + 100)
   var branch_work = 0
   while branch_work + relaxation.work() < budget {
@@ -41,8 +44,7 @@ pub fn best_plan(start: Plan, budget: Int) -> Found {
     if branch.upper_bound <= best.total() { break }
 
     branch_work += work_per_branch
-    var spans = copy whole
-    for (well, span) in branch.narrowed { spans[well] = span }
+    spans = branch.spans
     lowest = at_low_ends(start, spans) else continue
     relaxation.solve(spans)
     upper_bound = min(branch.upper_bound, supply_bound(lowest, spans, relaxation.prices()))
@@ -52,7 +54,7 @@ pub fn best_plan(start: Plan, budget: Int) -> Found {
     plan = rounded(lowest, amounts)
     if plan.total() > best.total() { best = plan }
     for half in split(spans, amounts) {
-      open.push(Branch { narrowed: branch.narrowed + [half], upper_bound }, is_more_promising)
+      open.push(Branch { spans: half, depth: branch.depth + 1, upper_bound }, is_more_promising)
     }
   }
 
@@ -93,12 +95,15 @@ fn rounded(take plan: Plan, amounts: [F64]) -> Plan {
 
 // Divides the span of the well that's furthest from a whole amount. Returns nothing if every span
 // is down to one amount.
-fn split(spans: [Span], amounts: [F64]) -> List<(Size, Span)> {
+fn split(spans: [Span], amounts: [F64]) -> List<List<Span>> {
   undecided = List
     .filled_by(spans.size, well => Size(well))
     .filter(well => spans[well].low < spans[well].high)
   well = undecided.max_by(well => (amounts[well] - amounts[well].round()).abs()) else return []
   Span { low, high } = spans[well]
   middle = amounts[well].floor().to_int_clamped(low, high - 1)
-  [(well, Span { low, high: middle }), (well, Span { low: middle + 1, high })]
+  var lower = copy spans, upper = copy spans
+  lower[well] = Span { low, high: middle }
+  upper[well] = Span { low: middle + 1, high }
+  [lower, upper]
 }

@@ -1,3 +1,4 @@
+import tasks
 import ./allowances { Problem, Site }
 import ./samples { best_total_by_trial, random_problem }
 import ./scenario { Demand }
@@ -39,4 +40,26 @@ test "it finds a cubic meter that rounding loses" {
   only_rounded = best_plan(start_of(problem), 1)
   expect only_rounded.plan.total() == 9 and only_rounded.upper_bound == 10
   expect best_plan(start_of(problem), usual_budget).plan.amounts == [3, 3, 1, 3]
+}
+
+// Each site has half a cubic meter to spare, which its two wells pass back and forth as the search
+// goes deeper. A branch that kept a record of each step once made such scenarios take gigabytes.
+test "a deep search takes little memory" {
+  problem = Problem {
+    district_count: 1,
+    sites: List.filled(4, Site { district: 0, limit: 2_000_001 }),
+    demands: List.filled(8, Demand { minimum: 0, requested: 2_000_000 }),
+    rates: List.filled_by(8, well => List.filled_by(4, site => if site == well / 2 {
+      2
+    } else {
+      0
+    })),
+  }
+
+  (supply, upper_bound) = tasks.isolated(limits: tasks.Limits { memory: 1 << 24 }, () => {
+    found = best_plan(start_of(problem), usual_budget / 10)
+    (found.plan.total(), found.upper_bound)
+  })
+
+  expect supply == 4_000_000 and upper_bound == 4_000_002
 }
