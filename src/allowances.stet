@@ -144,6 +144,22 @@ fn most_that_fits(wanted: Amount, rates: [Femtometers], headroom: [Femtometers])
   most
 }
 
+// No plan that this one can grow to has a well above its ceiling.
+pub proof fn ceiling_holds(plan: Plan, rival: [Amount], well: Size) {
+  require plan.can_grow_to(rival), well < plan.amounts.size
+  claim rival[well] <= plan.ceiling(well)
+
+  changing_one_well(plan.problem, plan.amounts, well, rival[well])
+  prove every site in 0..plan.problem.sites.size {
+    plan.problem.sinking(plan.amounts.with_item_at(well, rival[well]), site)
+      <= plan.problem.sinking(rival, site)
+  }
+
+  prove every site, rate in plan.problem.rates[well] {
+    (rival[well] - plan.amounts[well]) * rate <= plan.headroom[site]
+  }
+}
+
 // Raises a well's amount as near to `wanted` as the rules allow.
 pub fn Plan.raise(edit self, well: Size, wanted: Int) {
   require well < @amounts.size
@@ -153,6 +169,7 @@ pub fn Plan.raise(edit self, well: Size, wanted: Int) {
     max(old @amounts[well], min(wanted, (old self).ceiling(well))),
   )
   claim every site, room in @headroom { room <= (old @headroom)[site] }
+  claim @amounts.sum() >= old @amounts.sum()
 
   if wanted <= @amounts[well] { return }
   raised = Amount(min(wanted, @ceiling(well)))
@@ -199,6 +216,7 @@ spec fn Plan.is_full_at(self, well: Int) -> Bool {
 pub fn Plan.fill(edit self) {
   claim @problem == old @problem
   claim @is_full()
+  claim @amounts.sum() >= old @amounts.sum()
 
   for well in 0..@problem.demands.size { @raise(well, @problem.demands[well].requested) }
 }

@@ -3,15 +3,20 @@
 // Rounding the fractional solution loses less than a cubic meter for each site that's at its limit.
 // Winning that back can take exponential time, so the search stops after a fixed amount of work,
 // and says what it couldn't rule out. It only proposes amounts, and Plan decides what's allowed.
-import ./allowances { Plan }
-import ./bounds { Span, supply_bound }
+import ./allowances { Plan, ceiling_holds }
+import ./bounds { Span, is_within, supply_bound }
 import ./relaxation { Relaxation }
+import ./scenario { Amount }
 
 // No plan supplies more than `upper_bound`.
 pub data Found { plan: Plan, upper_bound: Int }
 
 // The plans whose amounts are within these spans, which have been split `depth` times.
 type Branch { spans: List<Span>, depth: Int, upper_bound: Int }
+
+spec fn Branch.covers(self, rival: [Amount]) -> Bool {
+  is_within(@spans, rival) and rival.sum() <= @upper_bound
+}
 
 // Among equal bounds, the shallowest goes first, since the depth can be as large as a request.
 fn is_more_promising(a: Branch, b: Branch) -> Bool {
@@ -25,23 +30,26 @@ pub const usual_budget = 2_000_000_000
 pub fn best_plan(start: Plan, budget: Int) -> Found {
   claim result.plan.problem == start.problem
   claim result.plan.is_full()
-
-  whole = List.filled_by(start.amounts.size, well => Span {
-    low: start.amounts[well],
-    high: start.ceiling(well),
-  })
+  claim result.plan.amounts.sum() <= result.upper_bound
+  claim every rival: List<Amount> {
+    if start.can_grow_to(rival) { rival.sum() <= result.upper_bound }
+  }
 
   var best = copy start, relaxation = Relaxation.new(start), open = Heap<Branch>()
   best.fill()
-  open.push(
-    Branch { spans: whole, depth: 0, upper_bound: whole.sum(span => span.high) },
-    is_more_promising,
-  )
+  open.push(every_plan(start), is_more_promising)
   work_per_branch = 20_000 + 4 * start.amounts.size * (start.headroom.size + 100)
   var branch_work = 0
   while branch_work + relaxation.work() < budget {
+    // A plan that's better than the best one so far is in some open branch.
+    invariant every rival: List<Amount> {
+      if start.can_grow_to(rival) and rival.sum() > best.amounts.sum() {
+        any waiting in open.items() { waiting.covers(rival) }
+      }
+    }
+
     branch = open.pop(is_more_promising) else break
-    if branch.upper_bound <= best.total() { break }
+    if branch.upper_bound <= best.total() { continue }
 
     branch_work += work_per_branch
     spans = branch.spans
@@ -53,22 +61,82 @@ pub fn best_plan(start: Plan, budget: Int) -> Found {
     amounts = relaxation.amounts()
     plan = rounded(lowest, amounts)
     if plan.total() > best.total() { best = plan }
-    for half in split(spans, amounts) {
-      open.push(Branch { spans: half, depth: branch.depth + 1, upper_bound }, is_more_promising)
-    }
+    add_halves(edit open, split(spans, amounts), branch.depth + 1, upper_bound)
   }
 
   var upper_bound = best.total()
-  if open.peek() is some(branch) { upper_bound = max(upper_bound, branch.upper_bound) }
+  for at, branch in open.unordered() {
+    invariant every done in open.items()[..at] { done.upper_bound <= upper_bound }
+
+    upper_bound = max(upper_bound, branch.upper_bound)
+  }
+
   Found { plan: best, upper_bound }
+}
+
+fn add_halves(edit open: Heap<Branch>, halves: [List<Span>], depth: Int, upper_bound: Int) {
+  claim every branch in old open.items() { open.items().has(branch) }
+  claim every spans in halves { open.items().has(Branch { spans, depth, upper_bound }) }
+
+  for at, spans in halves {
+    invariant every branch in old open.items() { open.items().has(branch) }
+    invariant every done in halves[..at] {
+      open.items().has(Branch { spans: done, depth, upper_bound })
+    }
+
+    open.push(Branch { spans, depth, upper_bound }, is_more_promising)
+  }
+}
+
+// The branch that the search starts from.
+fn every_plan(start: Plan) -> Branch {
+  claim every rival: List<Amount> {
+    if start.can_grow_to(rival) { result.covers(rival) }
+  }
+
+  spans = List.filled_by(start.amounts.size, well => Span {
+    low: start.amounts[well],
+    high: start.ceiling(well),
+  })
+
+  prove every rival: List<Amount> {
+    if start.can_grow_to(rival) {
+      every well, span in spans { rival[well] <= span.high }
+    }
+  } by {
+    prove every well, span in spans { rival[well] <= span.high } by {
+      ceiling_holds(start, rival, well)
+    }
+  }
+
+  Branch { upper_bound: spans.sum(span => span.high), spans, depth: 0 }
 }
 
 // Returns none if even the low ends break a limit, since then no plan is within the spans.
 fn at_low_ends(start: Plan, spans: [Span]) -> Plan? {
   claim if result is some(plan) { plan.problem == start.problem }
+  claim if result is some(plan) {
+    spans.size <= plan.amounts.size and every well, span in spans { plan.amounts[well] >= span.low }
+  }
+
+  claim every rival: List<Amount> {
+    if start.can_grow_to(rival) and is_within(spans, rival) {
+      result is some(plan) and plan.can_grow_to(rival)
+    }
+  }
 
   var plan = copy start
   for well, span in spans {
+    invariant every rival: List<Amount> {
+      if start.can_grow_to(rival) and is_within(spans, rival) { plan.can_grow_to(rival) }
+    }
+
+    prove every rival: List<Amount> {
+      if start.can_grow_to(rival) and is_within(spans, rival) { span.low <= plan.ceiling(well) }
+    } by {
+      ceiling_holds(plan, rival, well)
+    }
+
     plan.raise(well, span.low)
     if plan.amounts[well] < span.low { return none }
   }
@@ -80,6 +148,7 @@ fn at_low_ends(start: Plan, spans: [Span]) -> Plan? {
 fn rounded(take plan: Plan, amounts: [F64]) -> Plan {
   claim result.problem == old plan.problem
   claim result.is_full()
+  claim result.amounts.sum() >= old plan.amounts.sum()
 
   floors = amounts.map(amount => amount.floor().to_int() else panic("the amounts are finite"))
   for well, floor in floors { plan.raise(well, floor) }
@@ -96,6 +165,16 @@ fn rounded(take plan: Plan, amounts: [F64]) -> Plan {
 // Divides the span of the well that's furthest from a whole amount. Returns nothing if every span
 // is down to one amount.
 fn split(spans: [Span], amounts: [F64]) -> List<List<Span>> {
+  claim if result.is_empty() {
+    every span in spans { span.low == span.high }
+  }
+
+  claim every rival: List<Amount> {
+    if is_within(spans, rival) and not result.is_empty() {
+      any half in result { is_within(half, rival) }
+    }
+  }
+
   undecided = List
     .filled_by(spans.size, well => Size(well))
     .filter(well => spans[well].low < spans[well].high)

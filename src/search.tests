@@ -1,4 +1,6 @@
+import random
 import tasks
+import ./compaction { Femtometers }
 import ./allowances { Problem, Site }
 import ./samples { best_total_by_trial, random_problem }
 import ./scenario { Demand }
@@ -24,6 +26,36 @@ test "rounding alone loses less than a cubic meter for each site" (seed: u32) {
   problem = random_problem(seed, 30, 8, scenario.max_amount / 1000)
   found = best_plan(start_of(problem), 1)
   expect found.upper_bound - found.plan.total() < problem.sites.size
+}
+
+// A bound that's far too high would meet the claims, so this knows the best total at a size where
+// plans can't all be tried. Every well's rates add up to the same number, and one plan leaves no
+// headroom at any site. So a larger total would need more headroom than there is.
+test "the bound is the best total, when that's known by construction" (seed: u32) {
+  var rng = random.new(seed)
+  (site_count, max_rate) = (rng.between(1, 12), [3, 1000, 1_000_000_000][rng.below(3)])
+  best = List.filled_by(rng.between(5, 60), _ => Amount(rng.below(100_000)))
+  rates = best.map(_ => {
+    others = List.filled_by(site_count - 1, _ => Femtometers(rng.between(0, max_rate)))
+    others + [Femtometers(site_count * max_rate - others.sum())]
+  })
+
+  sites = List.filled_by(site_count, site => {
+    var limit = 0
+    for well, amount in best { limit += amount * rates[well][site] }
+    Site { district: 0, limit }
+  })
+
+  demands = best.map(amount => Demand {
+    minimum: rng.between(0, amount),
+    requested: amount + rng.below(100_000),
+  })
+
+  problem = Problem { district_count: 1, sites, demands, rates }
+  found = best_plan(start_of(problem), each(1, 500_000))
+  total = best.sum(amount => Int(amount))
+  expect found.upper_bound == total
+  expect total - site_count < found.plan.total() <= total
 }
 
 test "it finds a cubic meter that rounding loses" {
