@@ -46,6 +46,10 @@ pub fn run(scenario: Scenario) -> Report {
     problem.is_within_limits(result.allowances()) and explains_each_cut(result, scenario, problem)
   }
 
+  claim if succeeds {
+    bounds_the_supply(result, problem_of(scenario, Flow.new(scenario.basin)))
+  }
+
   claim if fails NoPlan(refusal) {
     names_broken_districts(refusal, scenario, problem_of(scenario, Flow.new(scenario.basin)))
   }
@@ -75,8 +79,21 @@ spec fn Report.allowances(self) -> List<Amount> { @wells.map(well => well.allowa
 spec fn lists_each_well(results: [WellResult], scenario: Scenario) -> Bool {
   results.size == scenario.wells.size and every at, well in scenario.wells {
     results[at].name == well.name
+      and results[at].minimum_m3_per_day == well.demand.minimum
+      and results[at].requested_m3_per_day == well.demand.requested
       and well.demand.minimum <= results[at].allowance_m3_per_day <= well.demand.requested
   }
+}
+
+// The supply is the sum of the allowances, and no allowances that obey the rules exceed the bound.
+spec fn bounds_the_supply(report: Report, problem: Problem) -> Bool {
+  report.supply_m3_per_day == report.allowances().sum()
+    and report.supply_m3_per_day <= report.supply_bound_m3_per_day
+    and every rival: List<Amount> {
+      if problem.meets_demands(rival) and problem.is_within_limits(rival) {
+        rival.sum() <= report.supply_bound_m3_per_day
+      }
+    }
 }
 
 // The names of the districts that pass the test, in the scenario's order.
@@ -154,6 +171,7 @@ fn decide(scenario: Scenario, flow: Flow, problem: Problem) -> Report {
   claim if succeeds { lists_each_well(result.wells, scenario) }
   claim if succeeds { problem.is_within_limits(result.allowances()) }
   claim if succeeds { explains_each_cut(result, scenario, problem) }
+  claim if succeeds { bounds_the_supply(result, problem) }
   claim if fails refusal { names_broken_districts(refusal, scenario, problem) }
 
   start = Plan.at_minimums(problem) else {
@@ -206,7 +224,10 @@ fn well_results(scenario: Scenario, plan: Plan, flow: Flow, levels: [F64]) -> Li
   require plan.amounts.size == scenario.wells.size
   claim result.size == scenario.wells.size
   claim every at, well in result {
-    well.name == scenario.wells[at].name and well.allowance_m3_per_day == plan.amounts[at]
+    well.name == scenario.wells[at].name
+      and well.minimum_m3_per_day == scenario.wells[at].demand.minimum
+      and well.requested_m3_per_day == scenario.wells[at].demand.requested
+      and well.allowance_m3_per_day == plan.amounts[at]
   }
 
   claim every at, well in result {

@@ -31,11 +31,29 @@ fn broken_districts(scenario: Scenario, amounts: [Int]) -> List<Text> {
   names
 }
 
+// The result has its district's limit, and the place and depth of its worst sinking, rounded up.
+fn shows_worst_cell(shown: DistrictResult, scenario: Scenario, amounts: [Int]) -> Bool {
+  index = scenario.districts.find_where(district => district.name == shown.name) else return false
+  area = scenario.basin.area
+  cells = area.land_cells().filter(cell => area.cells[cell] == :land(index))
+  worst = cells.find_where(cell => area.position(cell) == shown.worst_at) else return false
+  excesses = cells.map(cell => shown.worst_sinking_mm - sinking_mm(scenario, amounts, cell))
+  shown.limit_mm == scenario.districts[index].limit
+    and excesses.all(excess => excess >= -1e-9)
+    and excesses[worst] <= 0.001 + 1e-9
+}
+
 test "the outcome agrees with solving the levels directly" (seed: u32) {
   sample = random_scenario(seed, 6)
-  broken = broken_districts(sample, sample.wells.map(well => Int(well.demand.minimum)))
+  minimums = sample.wells.map(well => Int(well.demand.minimum))
+  broken = broken_districts(sample, minimums)
   report = run(sample) catch NoPlan(refusal) {
     expect not broken.is_empty() and refusal.districts.map(district => district.name) == broken
+    for district in refusal.districts {
+      expect shows_worst_cell(district, sample, minimums)
+      expect district.worst_sinking_mm > F64(district.limit_mm.units) / 1000.0
+    }
+
     return
   }
 
@@ -60,12 +78,31 @@ test "the outcome agrees with solving the levels directly" (seed: u32) {
     }
   }
 
+  expect report.districts.map(each => each.name) == sample.districts.map(each => each.name)
   for index, district in report.districts {
+    expect shows_worst_cell(district, sample, amounts)
+    expect district.worst_sinking_mm <= F64(district.limit_mm.units) / 1000.0
     expect district.worst_sinking_mm == worst[index]
     expect report.settlement_mm[district.worst_at.row - 1][district.worst_at.column - 1]
       == worst[index]
-    expect area.cells[(district.worst_at.row - 1) * area.columns + district.worst_at.column - 1]
-      == :land(index)
+  }
+}
+
+test "the report has the levels under its own allowances" (seed: u32) {
+  sample = random_scenario(seed, 6)
+  report = run(sample) catch NoPlan(_) { return }
+  (area, flow) = (sample.basin.area, Flow.new(sample.basin))
+  levels = flow.water_levels(sample.wells, report.wells.map(well => Int(well.allowance_m3_per_day)))
+  for at, well in sample.wells {
+    expect report.wells[at].water_level_m == levels[flow.node(well.cell, well.aquifer)]
+  }
+
+  expect report.aquifers.map(each => each.name) == sample.basin.aquifers.map(each => each.name)
+  for layer, aquifer in report.aquifers {
+    for cell, ground in area.cells {
+      expected: F64? = if ground is :land(_) { levels[flow.node(cell, layer)] } else { none }
+      expect aquifer.water_level_m[cell / area.columns][cell % area.columns] == expected
+    }
   }
 }
 
