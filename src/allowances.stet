@@ -150,13 +150,11 @@ pub proof fn ceiling_holds(plan: Plan, rival: [Amount], well: Size) {
   claim rival[well] <= plan.ceiling(well)
 
   changing_one_well(plan.problem, plan.amounts, well, rival[well])
+
+  // Raising this well alone sinks no site further than the rival does.
   prove every site in 0..plan.problem.sites.size {
     plan.problem.sinking(plan.amounts.with_item_at(well, rival[well]), site)
       <= plan.problem.sinking(rival, site)
-  }
-
-  prove every site, rate in plan.problem.rates[well] {
-    (rival[well] - plan.amounts[well]) * rate <= plan.headroom[site]
   }
 }
 

@@ -78,12 +78,7 @@ fn add_halves(edit open: Heap<Branch>, halves: [List<Span>], depth: Int, upper_b
   claim every branch in old open.items() { open.items().has(branch) }
   claim every spans in halves { open.items().has(Branch { spans, depth, upper_bound }) }
 
-  for at, spans in halves {
-    invariant every branch in old open.items() { open.items().has(branch) }
-    invariant every done in halves[..at] {
-      open.items().has(Branch { spans: done, depth, upper_bound })
-    }
-
+  for spans in halves {
     open.push(Branch { spans, depth, upper_bound }, is_more_promising)
   }
 }
