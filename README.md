@@ -59,22 +59,40 @@ On four cores, 120 × 120 cells with 3 aquifers and 4,500 wells take about 10 s 
 
 ## What's proved, and what's tested
 
-Once the scenario has been read, it's proved that a report lists every well once, in order, with a
-whole allowance from its minimum to its request.
+The proofs start from a scenario that has been read, and end at the report or the refusal, before
+it's printed. The main claims are on `run`, in [src/study.stet](src/study.stet). They don't show
+that the command finishes, or that it can't crash.
 
-The rest of the proofs start from a table of how far each land cell sinks for each cubic meter per
-day from each well. By that table, it's proved that:
-- No cell sinks past its district's limit.
-- There's a plan exactly when the protected minimums break no limit, and if they do break one, so
-  would any other allowances.
-- The districts found to be broken by the minimums, or to constrain a well, are exactly the right
-  ones, and every well that's cut has at least one.
+It's proved that:
+- A report lists every well once, in order, with its own minimum and request, and a whole allowance
+  from the one to the other.
+- The supply is the sum of the allowances, and the stated bound is at least the supply.
+
+The other proofs take as given the computed table of how far each land cell sinks for each cubic
+meter per day from each well. By that table, it's proved that:
+- No land cell on the map sinks past the limit of the district that it's in.
+- Once the table has been made, there's a plan exactly when the protected minimums break no limit.
+  If they do break one, so would any other allowances.
+- A refusal names exactly the districts whose limits the minimums break.
+- Each well has the names of exactly the districts that constrain it, and every well that's cut has
+  at least one.
+- No allowances that obey the rules supply more than the stated bound, whatever the size of the
+  scenario. So if the bound equals the supply, no plan supplies more.
 
 These are only tested:
 - The water levels, by the balance of water in every cell, and against De Glee's formula for a leaky
-  aquifer.
-- The table of sinking, and that it covers each land cell under the right district, by hand and by
-  solving the levels again with all the wells pumping.
-- That the supply is the largest possible, or within the stated amount of it, by trying every plan
-  for small problems.
-- Reading the scenario, putting names to the districts found, the map, and the printed report.
+  aquifer. Which ground has no path to water is compared with a flood fill.
+- The table of sinking, by hand and by solving the levels again with all the wells pumping.
+- That the bound is close to the supply. The proofs would allow a poor plan with a high bound. The
+  search is compared with every plan for up to 5 wells, and with a best total that's known by
+  construction for up to 60. With 4,500 wells, the bound has to be within 0.05% of the supply.
+- The figures for sinking and water levels in a report or a refusal, and each district's worst cell.
+- Reading the scenario and `--limit`, the map, the printed report and its JSON, and the exit codes.
+- That a scenario gets the same plan on one core as on several, and that a deep search takes little
+  memory.
+
+The drawn scenarios have 1 to 3 aquifers and 1 to 4 districts, with and without a water table, and
+with cells of no transmissivity or no storage. Nothing has been compared with field data.
+
+That the table has a number for every well and land cell is checked on every run, as are indexes and
+overflow wherever they aren't proved safe. A failed check stops the command with exit code 101.
