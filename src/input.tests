@@ -34,6 +34,16 @@ test "a scenario is read" {
   expect read.basin.aquifers[0].coast_level[0] == -0.5
 }
 
+test "the open sea needs no values" {
+  scenario = `
+    {"cell_size_m": 100, "map": ["~ ~ A"], "wells": [],
+     "districts": [{"code": "A", "name": "A", "limit_mm": 0}],
+     "aquifers": [{"name": "sand", "transmissivity_m2_per_day": [[GAP, 5, 5]], "coast_level_m": [[GAP, 2, GAP]]}]}
+    `
+  report = study.run(read_scenario(scenario.replace("GAP", each("null", "-9999"))))
+  expect report.aquifers[0].water_level_m == [[none, none, 2.0]]
+}
+
 fn grid_json(grid: Grid, area: Area) -> Text {
   json.encode(grid.chunks(area.columns).map(row => copy row))
 }
