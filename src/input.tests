@@ -1,4 +1,6 @@
-import ./samples { random_scenario }
+import ./compaction
+import ./flow { Flow }
+import ./samples { random_scenario, well_at }
 import ./study
 
 const valid = `
@@ -44,8 +46,10 @@ test "the open sea needs no values" {
   expect report.aquifers[0].water_level_m == [[none, none, 2.0]]
 }
 
+// NaN is written as null.
 fn grid_json(grid: Grid, area: Area) -> Text {
-  json.encode(grid.chunks(area.columns).map(row => copy row))
+  values: List<F64?> = grid.map(value => if value.is_nan() { none } else { some(value) })
+  json.encode(values.chunks(area.columns).map(row => copy row))
 }
 
 fn aquifer_json(aquifer: Aquifer, area: Area) -> Text {
@@ -110,6 +114,78 @@ test "a scenario that's written out and read back has the same outcome" (seed: u
   }
 
   expect study.run(read) == report
+}
+
+// Returns the basin once for each of its grids, with no value in this cell of that grid.
+fn with_each_gap(basin: Basin, cell: Size) -> List<Basin> {
+  var basins = List<Basin>()
+  if basin.water_table is some(levels) {
+    basins.push(Basin { ..basin, water_table: with_gap(levels, cell) })
+  }
+
+  for layer, aquifer in basin.aquifers {
+    var changes: List<Aquifer> = [
+      Aquifer { ..aquifer, transmissivity: with_gap(aquifer.transmissivity, cell) },
+      Aquifer { ..aquifer, coast_level: with_gap(aquifer.coast_level, cell) },
+    ]
+
+    if aquifer.clay_above is some(clay) {
+      for changed in [
+        Clay { ..clay, thickness: with_gap(clay.thickness, cell) },
+        Clay { ..clay, conductivity: with_gap(clay.conductivity, cell) },
+        Clay { ..clay, specific_storage: with_gap(clay.specific_storage, cell) },
+      ] {
+        changes.push(Aquifer { ..aquifer, clay_above: changed })
+      }
+    }
+
+    for changed in changes {
+      var gapped = copy basin
+      gapped.aquifers[layer] = changed
+      basins.push(gapped)
+    }
+  }
+
+  basins
+}
+
+fn with_gap(take grid: Grid, cell: Size) -> Grid {
+  grid[cell] = F64.nan()
+  grid
+}
+
+// A NaN spreads to the levels or the sinking if the model uses it, so the model itself says which
+// values are needed.
+fn uses_a_gap(basin: Basin) -> Bool {
+  flow = Flow.new(basin)
+  _ = compaction.sinking_rates(basin, flow, [well_at(basin.area.land_cells()[0], 0)]) catch _ {
+    return true
+  }
+
+  flow.water_levels([], []).any(level => level.is_nan())
+}
+
+test "a cell may be null exactly when the model doesn't use it" (seed: u32, place: u8) {
+  var sample = random_scenario(seed, 0)
+
+  // Beside ground with no transmissivity, a NaN in its neighbor's wouldn't spread.
+  for edit aquifer in sample.basin.aquifers {
+    for edit value in aquifer.transmissivity { value += 1.0 }
+  }
+
+  cells = sample.basin.area.cells
+  for cell, ground in cells {
+    // Whether a sea cell is used depends on what's around it, so they're all tried.
+    if ground is not :sea and cell != Int(place) % cells.size { continue }
+    for basin in with_each_gap(sample.basin, cell) {
+      source = scenario_json(Scenario { ..sample, basin })
+      if uses_a_gap(basin) {
+        expect read_scenario(source) fails json.Error { .. }
+      } else {
+        _ = read_scenario(source)
+      }
+    }
+  }
 }
 
 // Returns the message for the valid scenario with one part replaced.
