@@ -45,7 +45,8 @@ It's a JSON file like [examples/strip.json](examples/strip.json), or `-` for sta
 | `wells` | Each has a `name`, a `row` and a `column` (from 1, at the top left), its `aquifer`'s name, and a whole `requested_m3_per_day` and `minimum_m3_per_day`. |
 
 Each level and each property of a layer is one number for the whole map, or a list of rows with a
-number for each cell. Cells where it isn't used may be `null`.
+number for each cell. Cells where it isn't used may be `null`. Of the sea, only the cells that
+share a side with land are used, for their coast level and their transmissivity.
 
 ## The model
 

@@ -30,15 +30,6 @@ fn Equations.hold(edit self, node: Size, conductance: F64, level: F64) {
   @inflows[node] += conductance * level
 }
 
-fn neighbors(area: Area, cell: Size) -> List<Size> {
-  var found = List<Size>()
-  if cell >= area.columns { found.push(cell - area.columns) }
-  if cell % area.columns > 0 { found.push(cell - 1) }
-  if cell % area.columns < area.columns - 1 { found.push(cell + 1) }
-  if cell + area.columns < area.cells.size { found.push(cell + area.columns) }
-  found
-}
-
 // Water crosses half of each cell in turn. The cells are square, so their size cancels.
 fn sideways_conductance(transmissivity: Grid, cell: Size, neighbor: Size) -> F64 {
   (here, there) = (transmissivity[cell], transmissivity[neighbor])
@@ -52,7 +43,7 @@ fn vertical_conductance(clay: Clay, cell: Size, cell_size: F64) -> F64 {
 fn Equations.add_node(edit self, basin: Basin, numbering: Numbering, cell: Size, layer: Size) {
   aquifer = basin.aquifers[layer]
   node = numbering.node(cell, layer)
-  for neighbor in neighbors(basin.area, cell) {
+  for neighbor in basin.area.neighbors(cell) {
     ground = basin.area.cells[neighbor]
     if ground is :outside { continue }
     conductance = sideways_conductance(aquifer.transmissivity, cell, neighbor)

@@ -117,13 +117,17 @@ fn read_number(node: Node, range: Range) -> F64 {
   number
 }
 
-// The cells in which a value matters.
-type Extent = land | sea | land_and_sea
+// The cells in which a value matters. Water flows sideways between land and land or sea, and the
+// shore is the sea that takes part in that.
+type Extent = land | shore | sideways_flow
 
-table covers(extent: Extent, ground: Ground) -> Bool {
-  :land or :land_and_sea | :land(_) => true
-  :sea or :land_and_sea  | :sea     => true
-  _                      | _        => false
+fn covers(extent: Extent, area: Area, cell: Size) -> Bool {
+  match (extent, area.cells[cell]) {
+    (:land, :land(_)) => true
+    (:shore | :sideways_flow, :sea) => area.neighbors(cell).any(at => area.cells[at] is :land(_))
+    (:sideways_flow, :land(_)) => area.neighbors(cell).any(at => area.cells[at] is not :outside)
+    else => false
+  }
 }
 
 // Reads one number for all cells, or a list of rows. Cells beyond the extent aren't read, so they
@@ -131,7 +135,9 @@ table covers(extent: Extent, ground: Ground) -> Bool {
 fn read_grid(node: Node, area: Area, extent: Extent, range: Range) -> Grid {
   if node.as_list() is none {
     number = read_number(node, range)
-    return area.cells.map(ground => if covers(extent, ground) { number } else { F64.nan() })
+    return List.filled_by(area.cells.size, cell => {
+      if covers(extent, area, cell) { number } else { F64.nan() }
+    })
   }
 
   if node.items().count() != area.rows {
@@ -145,7 +151,7 @@ fn read_grid(node: Node, area: Area, extent: Extent, range: Range) -> Grid {
     }
 
     for item in row.items() {
-      is_used = covers(extent, area.cells[grid.size])
+      is_used = covers(extent, area, grid.size)
       grid.push(if is_used { read_number(item, range) } else { F64.nan() })
     }
   }
@@ -168,8 +174,8 @@ fn read_aquifer(node: Node, area: Area) -> Aquifer {
   clay = node.at("clay_above")
   Aquifer {
     name: read_name(node.at("name")),
-    transmissivity: read_grid(transmissivity, area, :land_and_sea, :not_negative),
-    coast_level: read_grid(node.at("coast_level_m"), area, :sea, :level),
+    transmissivity: read_grid(transmissivity, area, :sideways_flow, :not_negative),
+    coast_level: read_grid(node.at("coast_level_m"), area, :shore, :level),
     clay_above: if clay.has_value() { read_clay(clay, area) } else { none },
   }
 }

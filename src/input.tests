@@ -46,6 +46,11 @@ test "the open sea needs no values" {
   expect report.aquifers[0].water_level_m == [[none, none, 2.0]]
 }
 
+test "land with nothing beside it needs no transmissivity" {
+  source = valid.replace(`"~ N N", ". S S"`, `". N N", "S . N"`).replace("[0, 8, 8]", "[8, 8, 8]")
+  expect "{read_scenario(source).basin.aquifers[0].transmissivity}" == "[NaN, 20, 30, NaN, NaN, 60]"
+}
+
 // NaN is written as null.
 fn grid_json(grid: Grid, area: Area) -> Text {
   values: List<F64?> = grid.map(value => if value.is_nan() { none } else { some(value) })

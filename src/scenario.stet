@@ -46,6 +46,16 @@ pub fn Area.position(self, cell: Size) -> Position {
   Position { row: cell / @columns + 1, column: cell % @columns + 1 }
 }
 
+// Returns the cells that share a side with this one.
+pub fn Area.neighbors(self, cell: Size) -> List<Size> {
+  var found = List<Size>()
+  if cell >= @columns { found.push(cell - @columns) }
+  if cell % @columns > 0 { found.push(cell - 1) }
+  if cell % @columns < @columns - 1 { found.push(cell + 1) }
+  if cell + @columns < @cells.size { found.push(cell + @columns) }
+  found
+}
+
 // Returns every land cell once, in order. A cell's place in this list is its number as a site.
 pub fn Area.land_cells(self) -> List<Size> {
   claim result == range_list(0, @cells.size).filter(cell => @cells[cell] is :land(_))
