@@ -250,6 +250,12 @@ test "mistakes in the wells are located" {
     .starts_with("wells[0].requested_m3_per_day: ")
 }
 
+test "a name that only looks the same is still a repeat" {
+  expect message(`"B"`, `"A\u00a0"`)
+    == "wells[1].name: must be printable text, with no space at either end"
+  expect message(`"B"`, `"A\u200b"`) == "wells[1].name: is used twice"
+}
+
 test "an unknown field is refused in every object" {
   field = each(`"map"`, `"code"`, `"coast_level_m"`, `"thickness_m"`, `"row"`)
   expect message(field, `"extra": 1, ` + field).contains("extra: isn't allowed here")
