@@ -1,3 +1,4 @@
+import random { Rng }
 import ./compaction
 import ./flow { Flow }
 import ./samples { random_scenario, well_at }
@@ -193,11 +194,13 @@ test "a cell may be null exactly when the model doesn't use it" (seed: u32, plac
   }
 }
 
-// Returns the message for the valid scenario with one part replaced.
-fn message(part: Str, replacement: Str) -> Text {
-  _ = read_scenario(valid.replace(part, replacement)) catch e { return "{e.path}: {e.reason}" }
+fn verdict(source: Str) -> Text {
+  _ = read_scenario(source) catch e { return "{e.path}: {e.reason}" }
   "accepted"
 }
+
+// Returns the message for the valid scenario with one part replaced.
+fn message(part: Str, replacement: Str) -> Text { verdict(valid.replace(part, replacement)) }
 
 test "mistakes in the map and the districts are located" {
   expect message(". S S", ". S") == "map[1]: has 2 cells, but the first row has 3"
@@ -254,6 +257,59 @@ test "a name that only looks the same is still a repeat" {
   expect message(`"B"`, `"A\u00a0"`)
     == "wells[1].name: must be printable text, with no space at either end"
   expect message(`"B"`, `"A\u200b"`) == "wells[1].name: is used twice"
+}
+
+// Each row has JSON spellings of one thing that a reader sees.
+const spellings: List<List<Text>> = [
+  ["a"],
+  ["A"],
+  ["e"],
+  [`\u00e9`, `e\u0301`],
+  [`\u00c5`, `A\u030a`, `\u212b`],
+  ["x y", `x\u00a0y`, `x\u202fy`, "x  y"],
+]
+
+const invisibles: List<Text> = ["", "", `\u200b`, `\u00ad`, `\u2060`, `\ufeff`]
+
+fn spell(edit rng: Rng, letters: [Size]) -> Text {
+  var name = ""
+  for letter in letters {
+    name.add(spellings[letter][rng.below(spellings[letter].size)])
+    name.add(invisibles[rng.below(invisibles.size)])
+  }
+
+  name
+}
+
+test "two names are a repeat exactly when they read the same" (seed: u32) {
+  (list, field) =
+    each(("districts", "code"), ("districts", "name"), ("aquifers", "name"), ("wells", "name"))
+
+  // A code is one word, so it can't have the last row's space.
+  choices = if field == "code" { spellings.size - 1 } else { spellings.size }
+  var rng = random.new(seed)
+  first = List.filled_by(rng.between(1, 3), _ => Size(rng.below(choices)))
+  var second = copy first
+  if rng.chance(0.5) { second[rng.below(second.size)] = rng.below(choices) }
+
+  source = `
+    {"cell_size_m": 1, "map": ["~ districts.code.1 districts.code.2"],
+     "districts": [
+       {"code": "districts.code.1", "name": "districts.name.1", "limit_mm": 1},
+       {"code": "districts.code.2", "name": "districts.name.2", "limit_mm": 1}],
+     "aquifers": [
+       {"name": "aquifers.name.1", "transmissivity_m2_per_day": 1, "coast_level_m": 0},
+       {"name": "aquifers.name.2", "transmissivity_m2_per_day": 1, "coast_level_m": 0,
+        "clay_above": {"thickness_m": 1, "conductivity_m_per_day": 1, "specific_storage_per_m": 1}}],
+     "wells": [
+       {"name": "wells.name.1", "row": 1, "column": 2, "aquifer": "aquifers.name.1", "requested_m3_per_day": 1, "minimum_m3_per_day": 0},
+       {"name": "wells.name.2", "row": 1, "column": 2, "aquifer": "aquifers.name.1", "requested_m3_per_day": 1, "minimum_m3_per_day": 0}]}
+    `
+  named = source
+    .replace("{list}.{field}.1", spell(edit rng, first))
+    .replace("{list}.{field}.2", spell(edit rng, second))
+  expected = if first == second { "{list}[1].{field}: is used twice" } else { "accepted" }
+  expect verdict(named) == expected
 }
 
 test "an unknown field is refused in every object" {
