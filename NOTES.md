@@ -23,4 +23,5 @@
 - With no plan, nothing is printed on standard output, even with `--json`.
 - The map has one digit for each land cell, in bands of a round size. Over 50 columns, it has no spaces.
 - Amounts go up to 1,000,000,000 m3/day, and limits up to 1,000,000 mm. Levels are within 1e15 m of zero. Other physical values are from 1e-15 to 1e15, and a transmissivity or specific storage may be 0.
+- Two names or codes are the same if they differ only in invisible characters, in the kind or length of their spaces, or in how an accent was typed. Capitals count.
 - These are refused as bad input: an unknown field, a repeated name or code, a district that isn't on the map, a well that isn't on land, ground with no path to the sea or the water table, and a well whose first cubic meter per day would sink the ground by over a kilometer.

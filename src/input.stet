@@ -1,6 +1,7 @@
 // Reads a scenario from JSON, and the limits that replace its own. A mistake in the JSON fails with
 // a json.Error, which says where it is.
 import json { Node }
+import unicode
 import ./scenario {
   Aquifer, Area, Basin, Clay, Demand, District, Grid, Ground, Limit, Millimeters, Scenario, Well,
 }
@@ -35,10 +36,21 @@ pub fn BadScenario.of(error: json.Error, source: [u8]) -> BadScenario {
   BadScenario { place, reason: "{error.reason}" }
 }
 
+// Leaves out what a reader can't tell apart: invisible characters, kinds and runs of spaces, and
+// how an accent was typed. Capitals count, since a map may need both "a" and "A" as codes.
+fn as_seen(name: Str) -> Text {
+  var visible = ""
+  for c in name.chars {
+    if not unicode.is_default_ignorable(c) { visible.push_char(c) }
+  }
+
+  unicode.words(unicode.nfc(visible)).join(" ")
+}
+
 fn refuse_repeats(list: Node, field: Str) {
   var seen = Set<Text>()
   for item in list.items() {
-    value = item.at(field).text()
+    value = as_seen(item.at(field).text())
     if seen.has(value) { fail item.at(field).error("is used twice") }
     seen.add(value)
   }
@@ -46,7 +58,8 @@ fn refuse_repeats(list: Node, field: Str) {
 
 fn read_name(node: Node) -> Text {
   name = node.text()
-  if name.is_blank() or name.trim() != name or name.chars.any(c => c.is_unsafe_to_print()) {
+  is_printable = not as_seen(name).is_empty() and not name.chars.any(c => c.is_unsafe_to_print())
+  if not is_printable or unicode.trim(name) != name {
     fail node.error("must be printable text, with no space at either end")
   }
 

@@ -241,7 +241,7 @@ test "mistakes in the layers are located" {
 
 test "mistakes in the wells are located" {
   expect message(`"name": "B"`, `"name": "A"`) == "wells[1].name: is used twice"
-  expect message(`"B"`, each(`""`, `"B\nC"`, `"A "`))
+  expect message(`"B"`, each(`""`, `"B\nC"`, `"A "`, `"\u200b"`, `"\u00ad"`))
     == "wells[1].name: must be printable text, with no space at either end"
   expect message(`"column": 2`, `"column": 1`) == "wells[1]: isn't in any district"
   expect message(`"column": 3`, `"column": 1`) == "wells[0]: isn't in any district"
