@@ -56,9 +56,12 @@ def seconds_for(source, timeout=None):
     return seconds
 
 
+# From a few cells to thousands end at their limit, with wells that act together or alone.
 cases = [
-    # Thousands of cells end at their limit.
-    dict(layers=1, spread=0, most_requested=2000),
+    dict(layers=layers, spread=spread, most_requested=most_requested, conductivity=conductivity)
+    for layers in (1, 3)
+    for spread in (0, 0.02, 0.3)
+    for most_requested, conductivity in ((2000, 2e-4), (100_000, 2e-2))
 ]
 
 typical = seconds_for(scenario())
