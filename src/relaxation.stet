@@ -28,13 +28,9 @@ pub fn Relaxation.work(self) -> Int { @tableau.work }
 
 fn Relaxation.well_count(self) -> Size { @start.amounts.size }
 
-fn Relaxation.variables(self) -> List<Variable> {
-  @tableau.columns.map(column => column.variable) + @tableau.rows.map(row => row.variable)
-}
-
 pub fn Relaxation.amounts(self) -> List<F64> {
   var amounts = List.filled(@well_count(), 0.0)
-  for variable in @variables() {
+  for variable in @tableau.variables() {
     if variable.id < amounts.size { amounts[variable.id] = variable.value }
   }
 
@@ -56,10 +52,9 @@ pub fn Relaxation.solve(edit self, spans: [Span]) {
     if broken.is_empty() { break }
 
     // Neighboring sites have nearly the same rates, so take the worst from each part of the map.
-    for part in broken.chunks(broken.size.ceil_div(max(32, @tableau.rows.size / 4))) {
-      worst = part.max_by(variable => variable.value) else panic("a chunk isn't empty")
-      @add_site(worst)
-    }
+    parts = broken.chunks(broken.size.ceil_div(max(32, @tableau.rows.size / 4)))
+    worst = parts.map(part => part.max_by(each => each.value) else panic("a chunk isn't empty"))
+    @add_sites(worst)
   }
 }
 
@@ -94,7 +89,7 @@ fn Relaxation.broken_sites(self) -> List<Variable> {
     }
   })
 
-  present = Set.of(@variables().map(variable => variable.id))
+  present = Set.of(@tableau.variables().map(variable => variable.id))
   var broken = List<Variable>()
   for site, excess in excesses {
     id = @well_count() + site
@@ -105,12 +100,14 @@ fn Relaxation.broken_sites(self) -> List<Variable> {
   broken
 }
 
-fn Relaxation.add_site(edit self, variable: Variable) {
-  site = variable.id - @well_count()
-  weights = @start.problem.rates.map(rates => F64(rates[site]) / @units[site])
+fn Relaxation.add_sites(edit self, variables: [Variable]) {
+  well_count = @well_count()
+  @tableau.add_rows(variables, (added, id) => {
+    site = added - well_count
 
-  // The other sites' variables have no weight.
-  @tableau.add_row(variable, id => weights.get(id) else 0.0)
+    // The other sites' variables have no weight.
+    if id < well_count { F64(@start.problem.rates[id][site]) / @units[site] } else { 0.0 }
+  })
 }
 
 // Returns how much supply another femtometer of headroom would add, at each site that's at its

@@ -1,5 +1,7 @@
 import math
+import random
 import ./allowances { Problem, Site }
+import ./compaction { Femtometers }
 import ./samples { best_total_by_trial, random_problem }
 import ./scenario { Demand }
 
@@ -37,25 +39,53 @@ test "no plan exceeds the bound" (seed: u32) {
   expect relaxation.bound_within(whole_spans(problem)) >= best
 }
 
-// Amounts that fit and reach the bound are the best there are.
-test "the amounts fit, and reach the bound" (seed: u32) {
-  problem = random_problem(seed, 40, 60, 5000)
-  start = Plan.at_minimums(problem) else panic("the minimums fit")
-  spans = List.filled_by(start.amounts.size, well => Span {
+fn spans_to_ceilings(start: Plan) -> List<Span> {
+  List.filled_by(start.amounts.size, well => Span {
     low: start.amounts[well],
     high: start.ceiling(well),
   })
+}
 
-  var relaxation = Relaxation.new(start)
-  bound = relaxation.bound_within(spans)
-  amounts = relaxation.amounts()
+// Amounts that fit and reach the bound are the best there are.
+fn Relaxation.expect_best_within(edit self, spans: [Span]) {
+  bound = @bound_within(spans)
+  amounts = @amounts()
   expect F64(bound) - 1e-5 <= amounts.sum() < F64(bound + 1)
   for well, span in spans {
     expect F64(span.low) - 1e-6 <= amounts[well] <= F64(span.high) + 1e-6
   }
 
-  for at, site in problem.sites {
-    sinking = math.dot(amounts, problem.rates.map(rates => F64(rates[at])))
+  for at, site in @start.problem.sites {
+    sinking = math.dot(amounts, @start.problem.rates.map(rates => F64(rates[at])))
     expect sinking <= F64(site.limit) * (1.0 + 1e-9) + 1e-6
   }
+}
+
+test "the amounts fit, and reach the bound" (seed: u32) {
+  problem = random_problem(seed, 40, 60, 5000)
+  start = Plan.at_minimums(problem) else panic("the minimums fit")
+  var relaxation = Relaxation.new(start)
+  relaxation.expect_best_within(spans_to_ceilings(start))
+}
+
+// The wells stand in a line, and each sinks its own site most. So most sites end at their limits.
+test "they do so with more rows than the tableau works on at once" (seed: u32) {
+  var rng = random.new(seed)
+  count = rng.between(80, 100)
+  problem = Problem {
+    district_count: 1,
+    sites: List.filled_by(count, _ => Site { district: 0, limit: rng.between(800_000, 1_000_000) }),
+    demands: List.filled_by(count, _ => Demand { minimum: 0, requested: rng.between(100, 1000) }),
+    rates: List.filled_by(count, well => List.filled_by(count, site => {
+      Femtometers(rng.between(900, 1100) / (1 + (well - site).abs()).pow(2))
+    })),
+  }
+
+  start = Plan.at_minimums(problem) else panic("the minimums fit")
+  var relaxation = Relaxation.new(start), spans = spans_to_ceilings(start)
+  relaxation.expect_best_within(spans)
+  expect relaxation.tableau.rows.size > 32
+
+  for well in 0..count by 3 { spans[well].high /= 4 }
+  relaxation.expect_best_within(spans)
 }

@@ -3,11 +3,17 @@
 // Each column's variable sits at the bound that its gain prefers, so the objective is always as
 // high as the columns allow. Each row's variable depends on the columns, and may be out of bounds.
 // A pivot brings one row back to its bound, and gives up as little of the objective as it can.
+//
+// With thousands of rows, passing over them all for each pivot would spend minutes waiting for
+// memory. So a batch of rows is worked on alone, and the others then catch up in one pass.
 import math
 import ./network { add_scaled }
 
 // A slope or a gain that's smaller than this is taken to be a rounding error.
 const noise = 1e-9
+
+// This many rows fit in a core's cache, even with thousands of columns.
+const batch_size = 32
 
 pub data Variable { id: Size, low: F64, high: F64, value: F64 }
 
@@ -28,15 +34,40 @@ pub fn Variable.excess(self) -> F64 {
 
 fn length_of(slopes: [F64]) -> F64 { (1.0 + math.dot(slopes, slopes)).sqrt() }
 
-// Adds a variable that's the sum of `weight(id)` times each variable that's already here.
-pub fn Tableau.add_row(edit self, variable: Variable, weight: fn(Size) -> F64) {
-  var slopes = @columns.map(column => weight(column.variable.id))
-  for row in @rows {
-    factor = weight(row.variable.id)
-    if factor != 0.0 { add_scaled(edit slopes, factor, row.slopes) }
-  }
+// The row that's furthest out of bounds for its length is mended first.
+fn Row.urgency(self) -> F64 { @variable.excess().abs() / @length }
 
-  @rows.push(Row { variable, length: length_of(slopes), slopes })
+pub fn Tableau.variables(self) -> List<Variable> {
+  @columns.map(column => column.variable) + @rows.map(row => row.variable)
+}
+
+// Adds each row's slopes, times its factor.
+fn add_multiples(edit slopes: [F64], factors: [F64], rows: [Row]) {
+  for at, row in rows {
+    if factors[at] != 0.0 { add_scaled(edit slopes, factors[at], row.slopes) }
+  }
+}
+
+// Adds variables that are each the sum of `weight(its id, id)` times each variable that's already
+// here.
+pub fn Tableau.add_rows(edit self, variables: [Variable], weight: fn(Size, Size) -> F64) {
+  var added = variables.map(variable => Row { variable, slopes: [], length: 1.0 })
+  added.parallel_chunks(batch_size / 2, (_, edit chunk) => {
+    for edit row in chunk {
+      row.slopes = @columns.map(column => weight(row.variable.id, column.variable.id))
+    }
+
+    for batch in @rows.chunks(batch_size) {
+      for edit row in chunk {
+        factors = batch.map(other => weight(row.variable.id, other.variable.id))
+        add_multiples(edit row.slopes, factors, batch)
+      }
+    }
+
+    for edit row in chunk { row.length = length_of(row.slopes) }
+  })
+
+  @rows.append(added)
 }
 
 // Moves these columns to new values, and the rows with them.
@@ -53,8 +84,58 @@ pub fn Tableau.move_columns(edit self, moves: [(Size, F64)]) {
 // Pivots until every row is within its bounds, and returns true. Returns false if no column can
 // mend a row, or if `pivots_left` runs out.
 pub fn Tableau.solve(edit self, edit pivots_left: Int) -> Bool {
+  if @rows.size <= batch_size { return @mend_rows(edit pivots_left) }
+
   loop {
-    worst = @rows.find_max_by(row => row.variable.excess().abs() / row.length) else return true
+    @rows.sort_by(row => -row.urgency())
+    set_aside = @rows.split_off(batch_size)
+    (earlier_columns, earlier_pivots) = (@columns.map(column => column.variable), pivots_left)
+    is_mended = @mend_rows(edit pivots_left)
+    if pivots_left == earlier_pivots {
+      @rows.append(set_aside)
+      return is_mended
+    }
+
+    @take_back(set_aside, earlier_columns)
+    if not is_mended { return false }
+  }
+}
+
+// Takes back rows that were set aside while the columns had these variables. Each of those is now
+// in some column or row, which says what it is in terms of the present columns.
+fn Tableau.take_back(edit self, take rows: List<Row>, earlier_columns: [Variable]) {
+  var places = Map<Size, Size>(), shifts = List.filled(earlier_columns.size, 0.0)
+  for at, variable in earlier_columns { places[variable.id] = at }
+  for variable in @variables() {
+    at = places.get(variable.id) else continue
+    shifts[at] = variable.value - earlier_columns[at].value
+  }
+
+  column_places: List<Size?> = @columns.map(column => places.get(column.variable.id))
+  row_places: List<Size?> = @rows.map(row => places.get(row.variable.id))
+  rows.parallel_chunks(batch_size, (_, edit chunk) => {
+    for edit row in chunk {
+      row.variable.value += math.dot(row.slopes, shifts)
+      factors = slopes_at(row, row_places)
+      row.slopes = slopes_at(row, column_places)
+      add_multiples(edit row.slopes, factors, @rows)
+      row.length = length_of(row.slopes)
+    }
+  })
+
+  @work += @columns.size * rows.size * (1 + row_places.count(place => place is not none))
+  @rows.append(rows)
+}
+
+// A row doesn't depend on a variable that had no place among its columns.
+fn slopes_at(row: Row, places: [Size?]) -> List<F64> {
+  places.map(place => if place is some(at) { row.slopes[at] } else { 0.0 })
+}
+
+// Does as `solve` does, for a few rows.
+fn Tableau.mend_rows(edit self, edit pivots_left: Int) -> Bool {
+  loop {
+    worst = @rows.find_max_by(row => row.urgency()) else return true
     if @rows[worst].variable.excess() == 0.0 { return true }
     if pivots_left == 0 { return false }
 
@@ -138,13 +219,11 @@ fn Tableau.pivot(edit self, row: Size, column: Size) {
   // Solve the row's equation for the entering variable, and substitute that everywhere else.
   for edit each in slopes { each /= -slope }
   slopes[column] = 1.0 / slope
-  @rows.parallel_chunks(64, (_, edit chunk) => {
-    for edit other in chunk {
-      factor = replace(edit other.slopes[column], 0.0)
-      add_scaled(edit other.slopes, factor, slopes)
-      other.length = length_of(other.slopes)
-    }
-  })
+  for edit other in @rows {
+    factor = replace(edit other.slopes[column], 0.0)
+    add_scaled(edit other.slopes, factor, slopes)
+    other.length = length_of(other.slopes)
+  }
 
   Column { variable: entering, gain } =
     replace(edit @columns[column], Column { variable: leaving, gain: 0.0 })

@@ -9,14 +9,14 @@ fn start() -> Tableau {
 }
 
 fn Tableau.value(self, id: Size) -> F64 {
-  variables = @columns.map(column => column.variable) + @rows.map(row => row.variable)
-  variables.first_where(variable => variable.id == id)?.value else panic("no variable is lost")
+  @variables().first_where(variable => variable.id == id)?.value else panic("no variable is lost")
 }
 
 fn Tableau.add_limit(edit self, x: F64, y: F64, high: F64) {
   id = @columns.size + @rows.size
   value = x * @value(0) + y * @value(1)
-  @add_row(Variable { id, low: -F64.infinity(), high, value }, other => [x, y].get(other) else 0.0)
+  variable = Variable { id, low: -F64.infinity(), high, value }
+  @add_rows([variable], (_, other) => [x, y].get(other) else 0.0)
 }
 
 fn Tableau.solves_to(edit self, x: F64, y: F64) -> Bool {
@@ -46,4 +46,15 @@ test "it stops at a limit that can't be met, or when its pivots run out" {
 
   pivots_left = 10
   expect not tableau.solve(edit pivots_left) and pivots_left > 0
+}
+
+test "rows that were set aside are kept and up to date, even if it stops early" {
+  var tableau = start(), pivots_left = each(0, 1, 100)
+  limits = List.filled_by(3 * batch_size, at => (1.0 + F64(at) / 8.0, 13.0 - F64(at) / 8.0))
+  for (x, y) in limits { tableau.add_limit(x, y, (x * x + y * y).sqrt()) }
+  can_finish = pivots_left == 100
+  expect tableau.solve(edit pivots_left) == can_finish
+  for at, (x, y) in limits {
+    expect tableau.value(2 + at).is_near(x * tableau.value(0) + y * tableau.value(1), 1e-11)
+  }
 }
