@@ -50,6 +50,16 @@ test "the drawdown around a well in a leaky aquifer matches the textbook's" {
   }
 }
 
+// The drawdown falls about a hundredfold in each cell. Processors are many times slower on numbers
+// that are nearer to zero than 2.2e-308.
+test "a drawdown that fades out reaches zero without passing through slow numbers" {
+  var basin = leaky_plain(14, 10_000.0)
+  basin.area = Area { ..basin.area, rows: 1, columns: 196 }
+  drawdowns = Flow.new(basin).unit_drawdowns([well_at(0, 0)]).map(lanes => lanes[0])
+  expect drawdowns[0] > 0.0 and drawdowns[195] == 0.0
+  expect drawdowns.count(drawdown => 0.0 < drawdown < 2.3e-308) == 0
+}
+
 // Works out what flows into a cell from Darcy's law, without the network.
 fn net_inflow(basin: Basin, cell: Size, layer: Size, level_at: fn(Size, Size) -> F64) -> F64 {
   (area, aquifer, width) = (basin.area, basin.aquifers[layer], basin.cell_size)
