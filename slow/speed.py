@@ -64,6 +64,9 @@ cases = [
     for most_requested, conductivity in ((2000, 2e-4), (100_000, 2e-2))
 ]
 
+# A well's effect fades by hundreds of orders of magnitude across the map.
+cases += [dict(cell_size=1000, transmissivity=10, conductivity=conductivity) for conductivity in (0.1, 0.5)]
+
 typical = seconds_for(scenario())
 print(f"{typical:5.1f} s  typical", flush=True)
 too_slow = 0

@@ -41,3 +41,29 @@ test "in every lane, the flows at each node balance" (seed: u32) {
     for node, outflow in outflows { expect outflow.is_near(inflows[node][lane], 1e-10) }
   }
 }
+
+// Solving multiplies shares by levels, and processors are many times slower if the product is
+// nearer to zero than 2.2e-308.
+fn is_quick_to_multiply(number: F64) -> Bool { number == 0.0 or number * number > 2.3e-308 }
+
+test "however quickly an effect fades, no number is small enough to be slow" (seed: u32) {
+  var rng = random.new(seed), links = List<Link>()
+  (width, length) = (rng.between(1, 12), rng.between(2, 30))
+  for node in 0..width * length {
+    if node % width > 0 { links.push(link(node - 1, node, 0.1 + rng.float())) }
+    if node >= width { links.push(link(node - width, node, 0.1 + rng.float())) }
+  }
+
+  leak = F64(10).powi(rng.between(0, 30))
+  network = Network.new(List.filled(width * length, leak), links)
+  expect network.nodes.all(node => node.shares.all(is_quick_to_multiply))
+
+  var inflows = List.filled(network.size(), 0.0)
+  source = rng.below(inflows.size)
+  inflows[source] = each(1.0, -1.0)
+  levels = network.solve(inflows)
+  expect levels.all(is_quick_to_multiply)
+
+  // Nothing that matters is dropped: all that flows in leaks out.
+  expect (leak * levels.sum()).is_near(inflows[source], 1e-12)
+}
