@@ -4,6 +4,7 @@
 // sum of the conductances that its node still has, and never a difference. So no digits cancel,
 // even where sand conducts a billion times better than the clay beside it, and pumping never
 // appears to raise a level.
+import arrays
 
 pub const lane_count = 16
 
@@ -22,6 +23,15 @@ type Node { pivot: F64, shares: List<F64> }
 
 pub type Network { nodes: List<Node> }
 
+// In leaky ground an effect can fade below 1e-308, where processors are many times slower. So
+// shares, flows and levels below this are taken as zero, which keeps their products above that. The
+// ranges of the input keep anything that matters far larger.
+const negligible = 1e-150
+
+inline fn unless_negligible(number: F64) -> F64 {
+  if number.abs() < negligible { 0.0 } else { number }
+}
+
 // `to_held` has each node's conductance to levels that are held. Time and memory grow with how far
 // apart the numbers of linked nodes are.
 pub fn Network.new(take to_held: List<F64>, links: [Link]) -> Network {
@@ -30,6 +40,10 @@ pub fn Network.new(take to_held: List<F64>, links: [Link]) -> Network {
     var shares = replace(edit band[node], [])
     pivot = to_held[node] + shares.sum()
     if pivot == 0.0 { fail CutOff { node } }
+
+    for edit share in shares {
+      if share < negligible * pivot { share = 0.0 }
+    }
 
     // What flowed through this node now flows directly between its neighbors.
     for offset, conductance in shares {
@@ -71,7 +85,8 @@ pub simd fn Network.solve_lanes(self, edit values: [Lanes]) {
   require values.size == @nodes.size
 
   for at, node in @nodes {
-    inflow = values[at]
+    inflow = arrays.map(values[at], unless_negligible)
+    values[at] = inflow
     if inflow.all(flow => flow == 0.0) { continue }
     for offset, share in node.shares {
       for lane in 0..lane_count { values[at + 1 + offset][lane] += share * inflow[lane] }
@@ -79,13 +94,13 @@ pub simd fn Network.solve_lanes(self, edit values: [Lanes]) {
   }
 
   for at, node in reverse @nodes {
-    var level = values[at]
+    var level = copy values[at]
     for lane in 0..lane_count { level[lane] /= node.pivot }
     for offset, share in node.shares {
       for lane in 0..lane_count { level[lane] += share * values[at + 1 + offset][lane] }
     }
 
-    values[at] = level
+    values[at] = arrays.map(level, unless_negligible)
   }
 }
 
