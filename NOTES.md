@@ -4,7 +4,9 @@
 - **Cubic meters in what period?** Steady levels need a rate, so requests, minimums and allowances are cubic meters per day.
 - **Is a district's limit on its worst spot or on its average?** It's taken as the worst spot, which is the safer reading: it holds in every cell of the district.
 - **Sinking since when?** Since the steady state with no pumping. So the coastal levels set the water levels, but they don't change the sinking or the allowances. Sinking that has already happened counts toward a limit.
-- **Should cuts be shared fairly?** The spec asks only for the largest total, so one well may be cut to its minimum while its neighbor keeps everything, even where sharing would supply as much.
+- **Should cuts be shared fairly?** The spec asks only for the largest total, so one well may be cut to its minimum while its neighbor keeps everything, even where sharing would supply as much. Of two identical wells, the order in the file decides which.
+- **Should a plan stop an aquifer from running dry?** The spec limits only sinking, and the scenario has no depths. So under stiff clay a plan may draw a level down by thousands of meters, with no warning but the level itself.
+- **Does a limit of 0 mean no sinking at all?** It's taken that way, down to a femtometer. So it can stop wells far from that district: in the Jakarta example, a limit of 0 for North allows no pumping anywhere.
 
 ## Rules that must always hold
 1. No well is allowed more than it requested, or less than its protected minimum.

@@ -24,11 +24,13 @@ The first example's report begins:
     Farm      200        500        200      -7.64  Coast
 
 A district constrains a well if the well has less than it requested, and one more cubic meter per day
-would break that district's limit. The search for the best whole amounts stops after a fixed amount
-of work. If it hasn't finished by then, the first line says how much more might be possible.
+would break that district's limit. The command first finds the best amounts with fractions allowed,
+however long that takes. Its search for the best whole amounts then stops after a fixed amount of
+work. If it hasn't finished by then, the first line says how much more might be possible.
 
 The exit code is 0 for a plan, 1 if the protected minimums alone break a limit (the districts are
-named on standard error), 2 for bad input, and 3 if the output couldn't be written.
+named on standard error), 2 for bad input, and 3 if the output couldn't be written. It's 141 if
+the output was a pipe that closed, and 102 if memory ran out.
 
 ## The scenario
 
@@ -56,7 +58,8 @@ specific storage, times its thickness, times the mean drawdown of its two sides.
 and steady: it leaves out time, aquifers that run dry, and clay's memory of earlier loads.
 
 On four cores, 120 × 120 cells with 3 aquifers and 4,500 wells take about 10 s and 0.7 GB, and
-200 × 200 cells with 5,000 wells take about a minute and 2.3 GB.
+200 × 200 cells with 5,000 wells take about a minute and 2.3 GB. It takes longer where
+thousands of cells end at their limit, as in uniform ground: up to 30 s for the first size.
 
 ## What's proved, and what's tested
 
@@ -86,11 +89,14 @@ These are only tested:
 - The table of sinking, by hand and by solving the levels again with all the wells pumping.
 - That the bound is close to the supply. The proofs would allow a poor plan with a high bound. The
   search is compared with every plan for up to 5 wells, and with a best total that's known by
-  construction for up to 60. With 4,500 wells, the bound has to be within 0.05% of the supply.
+  construction for up to 60. With 4,500 wells in varied ground, the bound has to be within 0.05% of
+  the supply. Where each well gets only a few cubic meters, it can be several percent above it.
 - The figures for sinking and water levels in a report or a refusal, and each district's worst cell.
 - Reading the scenario and `--limit`, the map, the printed report and its JSON, and the exit codes.
 - That a scenario gets the same plan on one core as on several, and that a deep search takes little
   memory.
+- That 14 kinds of ground, at Jakarta's size, each take under four times as long as a typical
+  one. That's in [slow/speed.py](slow/speed.py), which is run by hand.
 
 The drawn scenarios have 1 to 3 aquifers and 1 to 4 districts, with and without a water table, and
 with cells of no transmissivity or no storage. Nothing has been compared with field data.
