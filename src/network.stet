@@ -4,7 +4,6 @@
 // sum of the conductances that its node still has, and never a difference. So no digits cancel,
 // even where sand conducts a billion times better than the clay beside it, and pumping never
 // appears to raise a level.
-import arrays
 
 pub const lane_count = 16
 
@@ -28,8 +27,10 @@ pub type Network { nodes: List<Node> }
 // ranges of the input keep anything that matters far larger.
 const negligible = 1e-150
 
-inline fn unless_negligible(number: F64) -> F64 {
-  if number.abs() < negligible { 0.0 } else { number }
+inline fn drop_negligible(edit lanes: Lanes) {
+  for lane in 0..lane_count {
+    lanes[lane] = if lanes[lane].abs() < negligible { 0.0 } else { lanes[lane] }
+  }
 }
 
 // `to_held` has each node's conductance to levels that are held. Time and memory grow with how far
@@ -85,8 +86,8 @@ pub simd fn Network.solve_lanes(self, edit values: [Lanes]) {
   require values.size == @nodes.size
 
   for at, node in @nodes {
-    inflow = arrays.map(values[at], unless_negligible)
-    values[at] = inflow
+    drop_negligible(edit values[at])
+    inflow = values[at]
     if inflow.all(flow => flow == 0.0) { continue }
     for offset, share in node.shares {
       for lane in 0..lane_count { values[at + 1 + offset][lane] += share * inflow[lane] }
@@ -94,13 +95,14 @@ pub simd fn Network.solve_lanes(self, edit values: [Lanes]) {
   }
 
   for at, node in reverse @nodes {
-    var level = copy values[at]
+    var level = values[at]
     for lane in 0..lane_count { level[lane] /= node.pivot }
     for offset, share in node.shares {
       for lane in 0..lane_count { level[lane] += share * values[at + 1 + offset][lane] }
     }
 
-    values[at] = arrays.map(level, unless_negligible)
+    drop_negligible(edit level)
+    values[at] = level
   }
 }
 
