@@ -90,7 +90,7 @@ These are only tested:
 - That the bound is close to the supply. The proofs would allow a poor plan with a high bound. The
   search is compared with every plan for up to 5 wells, and with a best total that's known by
   construction for up to 60. With 4,500 wells in varied ground, the bound has to be within 0.05% of
-  the supply. Where each well gets only a few cubic meters, it can be several percent above it.
+  the supply. Where most wells get a cubic meter or none, it can be over 10% above the supply.
 - The figures for sinking and water levels in a report or a refusal, and each district's worst cell.
 - Reading the scenario and `--limit`, the map, the printed report and its JSON, and the exit codes.
 - That a scenario gets the same plan on one core as on several, and that a deep search takes little
