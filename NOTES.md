@@ -1,24 +1,28 @@
 # Notes
 
 ## Open questions about the spec
-- **Cubic meters in what period?** Steady levels need a rate, so requests, minimums and allowances are cubic meters per day.
-- **Is a district's limit on its worst spot or on its average?** It's taken as the worst spot, which is the safer reading: it holds in every cell of the district.
-- **Sinking since when?** Since the steady state with no pumping. So the coastal levels set the water levels, but they don't change the sinking or the allowances. Sinking that has already happened counts toward a limit.
-- **Should cuts be shared fairly?** The spec asks only for the largest total, so one well may be cut to its minimum while its neighbor keeps everything, even where sharing would supply as much. Of two identical wells, the order in the file decides which.
-- **Should a plan stop an aquifer from running dry?** The spec limits only sinking, and the scenario has no depths. So under stiff clay a plan may draw a level down by thousands of meters, with no warning but the level itself.
-- **Does a limit of 0 mean no sinking at all?** It's taken that way, down to a femtometer. So it can stop wells far from that district: in the Jakarta example, a limit of 0 for North allows no pumping anywhere.
+None.
 
 ## Rules that must always hold
-1. No well is allowed more than it requested, or less than its protected minimum.
+A well's guarantee is its share of its request, rounded up to a whole cubic meter, or its protected minimum if that's more. Without `--share`, it's the protected minimum.
+
+1. No well is allowed more than it requested, or less than its guarantee.
 2. Under a plan, no spot in any district sinks past that district's limit.
-3. If the protected minimums alone break a limit, every such district is named and there's no plan. Otherwise there is a plan.
+3. There's a plan exactly when the guarantees break no limit. A refusal names every district whose limit the protected minimums alone break, or if there's none, every one whose limit the guarantees break.
 4. Every well appears once, with an allowance in whole cubic meters.
 5. No well is cut without a reason: one more cubic meter would break the limit of each district named beside it, and of no other, and at least one is named.
-6. The plan supplies as much as any plan could. Where that isn't established, the report says how much more might be possible.
+6. No plan that meets the guarantees supplies more than the stated bound. Where the supply is less than that, the report gives the gap.
 7. The water levels balance: in every cell, what flows in is what flows out or is pumped.
+8. The share that `--share max` finds has a plan, and unless it's 100, a tenth of a percent more has none.
 
 ## Other rules
-- Sinking may reach a limit exactly.
+- A limit holds at a district's worst cell, and sinking may reach it exactly.
+- Sinking counts from the steady state with no pumping. So the coastal levels don't change the sinking or the allowances, and sinking that has already happened counts toward a limit.
+- A limit of 0 means no sinking, down to a femtometer, so it can stop wells far from that district.
+- Above the guarantees, cuts needn't be even. Of two identical wells, the order in the file decides which is cut.
+- A percent is read by its value, as a limit is, so 45.50 is 45.5. It's always shown with one decimal place.
+- If every well stands in a district with its own share, and there's a plan, `--share max` finds 100.
+- The figures without shares are those of the plan that the command gives without `--share`. If that plan has a gap, a plan with shares may supply more than it, by up to that gap.
 - Sinking is shown rounded up to 0.001 mm, so it looks over a limit only if it is.
 - A well's effect on a cell is rounded down to a femtometer, which leaves out less than 0.001 mm for each billion cubic meters per day.
 - The same scenario always gets the same plan, even where several supply as much.
