@@ -1,5 +1,5 @@
 // The rules that a plan has to obey, in exact arithmetic. A Plan can only be made here: it starts
-// at the protected minimums, and grows only as far as the limits allow.
+// at amounts that are within the limits, and grows only as far as the limits allow.
 import ./compaction { Femtometers }
 import ./scenario { Amount, Demand }
 
@@ -77,13 +77,14 @@ pub type Plan {
     @headroom[at] == site.limit - @problem.sinking(@amounts, at)
   }
 
-pub fn Plan.at_minimums(problem: Problem) -> Plan? {
-  claim (result is not none) == problem.is_within_limits(problem.minimums())
-  claim if result is some(plan) {
-    plan.problem == problem and plan.amounts == problem.minimums()
-  }
+pub fn Plan.at_minimums(problem: Problem) -> Plan? { Plan.at(problem, problem.minimums()) }
 
-  amounts = problem.minimums()
+// Returns none if these amounts break a limit.
+pub fn Plan.at(problem: Problem, take amounts: List<Amount>) -> Plan? {
+  proved require problem.meets_demands(amounts)
+  claim (result is not none) == problem.is_within_limits(amounts)
+  claim if result is some(plan) { plan.problem == problem and plan.amounts == amounts }
+
   sinking = problem.sinking_at_sites(amounts)
   var headroom = List<Femtometers>()
   for at, site in problem.sites {
@@ -231,13 +232,14 @@ pub spec fn Problem.breaks(self, amounts: [Amount], district: Int) -> Bool {
   }
 }
 
-// For each district, returns whether the protected minimums alone break its limit.
-pub fn Problem.broken_by_minimums(self) -> List<Bool> {
+// For each district, returns whether these amounts break its limit.
+pub fn Problem.broken_by(self, amounts: [Amount]) -> List<Bool> {
+  require amounts.size == @demands.size
   claim result.size == @district_count
-  claim every district, is_broken in result { is_broken == @breaks(@minimums(), district) }
-  claim result.has(true) == not @is_within_limits(@minimums())
+  claim every district, is_broken in result { is_broken == @breaks(amounts, district) }
+  claim result.has(true) == not @is_within_limits(amounts)
 
-  sinking = @sinking_at_sites(@minimums())
+  sinking = @sinking_at_sites(amounts)
   @districts_with(at => sinking[at] > @sites[at].limit)
 }
 

@@ -14,6 +14,15 @@ test "minimums may reach a limit, but not pass it" {
   expect Plan.at_minimums(two_wells(10, 4)) is none
 }
 
+test "a plan may start above the minimums, if that's within the limits" {
+  problem = two_wells(20, 13)
+  plan = Plan.at(problem, [3, 3]) else panic("these amounts fit")
+  expect plan.amounts == [3, 3] and plan.headroom == [5, 1]
+  expect Plan.at(problem, [4, 3]) is not none
+  expect Plan.at(problem, [5, 1]) is none
+  expect Plan.at(problem, [2, 4]) is none
+}
+
 test "a well is raised only as far as its request and the limits allow" {
   problem = two_wells(34, 100)
   var plan = Plan.at_minimums(problem) else panic("the minimums fit")
@@ -46,10 +55,11 @@ test "the largest amounts, rates and limits don't overflow" {
   expect plan.amounts == [1, 10]
 }
 
-test "every district that the minimums break is named, and no other" {
-  expect two_wells(10, 5).broken_by_minimums() == [false, false]
-  expect two_wells(10, 4).broken_by_minimums() == [false, true]
-  expect two_wells(0, 0).broken_by_minimums() == [true, true]
+test "every district that the amounts break is named, and no other" {
+  expect two_wells(10, 5).broken_by([2, 1]) == [false, false]
+  expect two_wells(10, 4).broken_by([2, 1]) == [false, true]
+  expect two_wells(0, 0).broken_by([2, 1]) == [true, true]
+  expect two_wells(10, 6).broken_by([3, 1]) == [true, false]
 }
 
 fn constraints_when_full(problem: Problem) -> List<List<Bool>> {

@@ -15,6 +15,20 @@ test "it finds the best total, and knows that it has" (seed: u32) {
   expect found.upper_bound == found.plan.total()
 }
 
+test "from a higher start, it finds the best total that takes nothing back" (seed: u32) {
+  problem = random_problem(seed, 5, 4, 5)
+  var rng = random.new(seed), start = start_of(problem), raised = copy problem
+  for well, demand in problem.demands {
+    start.raise(well, demand.minimum + rng.below(3))
+    raised.demands[well] = Demand { ..demand, minimum: start.amounts[well] }
+  }
+
+  found = best_plan(start, usual_budget)
+  for well, amount in start.amounts { expect found.plan.amounts[well] >= amount }
+  expect found.plan.total() == best_total_by_trial(raised)
+  expect found.upper_bound == found.plan.total()
+}
+
 test "a search that's cut short doesn't understate what's possible" (seed: u32) {
   problem = random_problem(seed, 5, 4, 5)
   best = best_total_by_trial(problem) else panic("the minimums fit")

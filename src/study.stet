@@ -176,7 +176,9 @@ fn decide(scenario: Scenario, flow: Flow, problem: Problem) -> Report {
 
   start = Plan.at_minimums(problem) else {
     districts = district_results(scenario, problem, problem.sinking_at_sites(problem.minimums()))
-    fail NoPlan { districts: flagged(problem.broken_by_minimums()).map(at => districts[at]) }
+    fail NoPlan {
+      districts: flagged(problem.broken_by(problem.minimums())).map(at => districts[at]),
+    }
   }
 
   Found { plan, upper_bound } = search.best_plan(start, search.usual_budget)
