@@ -46,6 +46,11 @@ pub fn Area.position(self, cell: Size) -> Position {
   Position { row: cell / @columns + 1, column: cell % @columns + 1 }
 }
 
+pub fn Area.district_at(self, cell: Size) -> Size {
+  :land(district) = @cells[cell] else panic("only land is asked for its district")
+  district
+}
+
 // Returns the cells that share a side with this one.
 pub fn Area.neighbors(self, cell: Size) -> List<Size> {
   var found = List<Size>()

@@ -152,7 +152,7 @@ fn problem_of(scenario: Scenario, flow: Flow) -> Problem {
 
   area = scenario.basin.area
   sites = area.land_cells().map(cell => {
-    :land(district) = area.cells[cell] else panic("a land cell is in a district")
+    district = area.district_at(cell)
     Site { district, limit: scenario.districts[district].limit.units * femtometers_per_micrometer }
   })
 
