@@ -115,7 +115,7 @@ test "a scenario that's written out and read back has the same outcome" (seed: u
   expect read.districts == sample.districts and read.wells == sample.wells
 
   report = study.run(sample) catch study.NoPlan(refusal) {
-    expect study.run(read) fails study.NoPlan { districts } and districts == refusal.districts
+    expect study.run(read) fails study.NoPlan(again) and again == refusal
     return
   }
 

@@ -5,6 +5,7 @@ import ./compaction { Femtometers }
 import ./scenario {
   Aquifer, Area, Basin, Clay, Demand, District, Grid, Ground, Limit, Scenario, Well,
 }
+import ./shares { General, OwnShares, Percent, Sharing, Tenths }
 
 pub fn well_at(cell: Size, aquifer: Size) -> Well {
   Well { name: "well", cell, aquifer, demand: Demand { minimum: 0, requested: 0 } }
@@ -139,6 +140,21 @@ pub fn random_scenario(seed: u32, max_wells: Size) -> Scenario {
   })
 
   Scenario { basin, districts, wells }
+}
+
+fn random_percent(edit rng: Rng) -> Percent {
+  Percent(Tenths.units(if rng.chance(0.2) { 1000 * rng.below(2) } else { rng.between(0, 1000) }))
+}
+
+// About one district in three has its own share, and one general share in three is `max`.
+pub fn random_sharing(seed: u32, sample: Scenario) -> Sharing {
+  var rng = random.new(~seed), own: OwnShares = Map()
+  for district in 0..sample.districts.size {
+    if rng.chance(0.3) { own[district] = random_percent(edit rng) }
+  }
+
+  general = if rng.chance(0.3) { General.max } else { General.percent(random_percent(edit rng)) }
+  Sharing { general, own }
 }
 
 // A problem whose minimums fit. Rates are coarse for some seeds, so that ties are common.

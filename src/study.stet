@@ -5,27 +5,41 @@ import ./compaction
 import ./flow { Flow }
 import ./scenario { Amount, Limit, Position, Scenario }
 import ./search { Found }
+import ./shares { Percent, Shares, Sharing, largest_share }
 
+// Here and in the other results, the optional fields are there only in a study with shares.
 pub data WellResult {
   name: Text,
   minimum_m3_per_day: Amount,
+  guaranteed_m3_per_day: Amount? = none,
   requested_m3_per_day: Amount,
   allowance_m3_per_day: Amount,
   water_level_m: F64,
   constrained_by: List<Text>,
 }
 
-pub data DistrictResult { name: Text, limit_mm: Limit, worst_sinking_mm: F64, worst_at: Position }
+pub data DistrictResult {
+  name: Text,
+  limit_mm: Limit,
+  worst_sinking_mm: F64,
+  worst_at: Position,
+  share_percent: Percent? = none,
+  requested_m3_per_day: Int? = none,
+  supply_m3_per_day: Int? = none,
+  supply_without_shares_m3_per_day: Int? = none,
+}
 
 // The map's rows, with none in the cells that aren't land.
 pub type LandMap = List<List<F64?>>
 
 pub data AquiferResult { name: Text, water_level_m: LandMap }
 
-// No plan supplies more than `supply_bound_m3_per_day`.
+// No plan that meets the guarantees supplies more than `supply_bound_m3_per_day`.
 pub data Report {
   supply_m3_per_day: Int,
   supply_bound_m3_per_day: Int,
+  general_share_percent: Percent? = none,
+  supply_without_shares_m3_per_day: Int? = none,
   wells: List<WellResult>,
   districts: List<DistrictResult>,
   settlement_mm: LandMap,
@@ -34,12 +48,15 @@ pub data Report {
 
 Report is Json
 
-// The protected minimums alone break the limits of these districts.
-pub data NoPlan { districts: List<DistrictResult> }
+// If it's the shares that break a limit, `largest` is the most that every well could have.
+pub type Cause = minimums | shares(largest: Percent)
+
+// The limits of these districts are broken.
+pub data NoPlan { cause: Cause, districts: List<DistrictResult> }
 
 const femtometers_per_micrometer = 1_000_000_000
 
-pub fn run(scenario: Scenario) -> Report {
+pub fn run(scenario: Scenario, sharing: Sharing? = none) -> Report {
   claim if succeeds { lists_each_well(result.wells, scenario) }
   claim if succeeds {
     problem = problem_of(scenario, Flow.new(scenario.basin))
@@ -70,7 +87,7 @@ pub fn run(scenario: Scenario) -> Report {
   }
 
   flow = Flow.new(scenario.basin)
-  decide(scenario, flow, problem_of(scenario, flow))
+  decide(scenario, sharing, flow, problem_of(scenario, flow))
 }
 
 spec fn Report.allowances(self) -> List<Amount> { @wells.map(well => well.allowance_m3_per_day) }
@@ -164,7 +181,7 @@ fn problem_of(scenario: Scenario, flow: Flow) -> Problem {
   }
 }
 
-fn decide(scenario: Scenario, flow: Flow, problem: Problem) -> Report {
+fn decide(scenario: Scenario, sharing: Sharing?, flow: Flow, problem: Problem) -> Report {
   proved require problem.demands == scenario.wells.map(well => well.demand)
   proved require problem.district_count == scenario.districts.size
   claim succeeds == problem.is_within_limits(problem.minimums())
@@ -174,13 +191,32 @@ fn decide(scenario: Scenario, flow: Flow, problem: Problem) -> Report {
   claim if succeeds { bounds_the_supply(result, problem) }
   claim if fails refusal { names_broken_districts(refusal, scenario, problem) }
 
-  start = Plan.at_minimums(problem) else {
-    districts = district_results(scenario, problem, problem.sinking_at_sites(problem.minimums()))
-    fail NoPlan {
-      districts: flagged(problem.broken_by(problem.minimums())).map(at => districts[at]),
-    }
+  at_minimums = Plan.at_minimums(problem) else fail NoPlan {
+    cause: :minimums,
+    districts: broken_limits(scenario, problem, problem.minimums()),
   }
 
+  asked = sharing else return best_report(scenario, flow, at_minimums)
+  shares = asked.shares(scenario, problem)
+  at_guarantees = shares.least_plan(scenario, problem) else fail NoPlan {
+    cause: :shares(largest_share(scenario, problem, Map())),
+    districts: broken_limits(scenario, problem, shares.guarantees(scenario)),
+  }
+
+  var report = best_report(scenario, flow, at_guarantees)
+  report.add_shares(scenario, shares, search.best_plan(at_minimums, search.usual_budget).plan)
+  report
+}
+
+// Returns the districts whose limits these amounts break.
+fn broken_limits(scenario: Scenario, problem: Problem, amounts: [Amount]) -> List<DistrictResult> {
+  districts = district_results(scenario, problem, problem.sinking_at_sites(amounts))
+  flagged(problem.broken_by(amounts)).map(at => districts[at])
+}
+
+// Reports on the best plan that gives no well less than `start` does.
+fn best_report(scenario: Scenario, flow: Flow, start: Plan) -> Report {
+  problem = start.problem
   Found { plan, upper_bound } = search.best_plan(start, search.usual_budget)
   sinking = problem.sinking_at_sites(plan.amounts)
   levels = flow.water_levels(scenario.wells, plan.amounts.map(amount => Int(amount)))
@@ -196,6 +232,35 @@ fn decide(scenario: Scenario, flow: Flow, problem: Problem) -> Report {
       water_level_m: land_map(scenario, (_, cell) => levels[flow.node(cell, layer)]),
     }),
   }
+}
+
+// Adds what the shares guarantee, and what they cost next to the plan without them.
+fn Report.add_shares(edit self, scenario: Scenario, shares: Shares, without_shares: Plan) {
+  @general_share_percent = shares.general
+  @supply_without_shares_m3_per_day = without_shares.total()
+  for well, guarantee in shares.guarantees(scenario) {
+    @wells[well].guaranteed_m3_per_day = guarantee
+  }
+
+  requested = district_totals(scenario, @wells.map(well => well.requested_m3_per_day))
+  supply = district_totals(scenario, @wells.map(well => well.allowance_m3_per_day))
+  supply_without_shares = district_totals(scenario, without_shares.amounts)
+  for at, edit district in @districts {
+    district.share_percent = shares.of_district(at)
+    district.requested_m3_per_day = requested[at]
+    district.supply_m3_per_day = supply[at]
+    district.supply_without_shares_m3_per_day = supply_without_shares[at]
+  }
+}
+
+// For each district, adds up the amounts of the wells that stand in it.
+fn district_totals(scenario: Scenario, amounts: [Amount]) -> List<Int> {
+  var totals = List.filled(scenario.districts.size, 0)
+  for at, well in scenario.wells {
+    totals[scenario.basin.area.district_at(well.cell)] += amounts[at]
+  }
+
+  totals
 }
 
 // Returns the positions of the flags that are set.

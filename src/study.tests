@@ -1,4 +1,5 @@
-import ./samples { random_scenario }
+import ./samples { best_total_by_trial, random_scenario, random_sharing }
+import ./shares { OwnShares }
 
 // The slow way to find the sinking: solve the levels under these amounts, and squeeze each clay.
 fn sinking_mm(scenario: Scenario, amounts: [Int], cell: Size) -> F64 {
@@ -140,4 +141,118 @@ test "the samples have every kind of ground and of outcome" {
     "some districts broken",
     "two constraints",
   ]
+}
+
+// The slow way to find the guarantees: count up from each minimum until the share is reached.
+fn slow_guarantees(scenario: Scenario, general_tenths: Int, own: OwnShares) -> List<Int> {
+  scenario.wells.map(well => {
+    var tenths = general_tenths, amount = Int(well.demand.minimum)
+    for district, percent in own {
+      if scenario.basin.area.cells[well.cell] == :land(district) { tenths = percent.units }
+    }
+
+    while amount * 1000 < well.demand.requested * tenths { amount += 1 }
+    amount
+  })
+}
+
+// Tries every general share, from the top down. Returns 0 if none has a plan.
+fn slow_largest_tenths(scenario: Scenario, own: OwnShares) -> Int {
+  var last_tried: List<Int>? = none
+  for tenths in reverse 0..1001 {
+    guarantees = slow_guarantees(scenario, tenths, own)
+    if last_tried == guarantees { continue }
+    if broken_districts(scenario, guarantees).is_empty() { return tenths }
+    last_tried = guarantees
+  }
+
+  0
+}
+
+fn slow_general_tenths(scenario: Scenario, sharing: Sharing) -> Int {
+  match sharing.general {
+    :percent(percent) => percent.units
+    :max => slow_largest_tenths(scenario, sharing.own)
+  }
+}
+
+test "with shares, the outcome agrees with trying every share and every plan" (seed: u32) {
+  sample = random_scenario(seed, 5)
+  sharing = random_sharing(seed, sample)
+  _ = run(sample) catch NoPlan(refusal) {
+    expect refusal.cause == :minimums
+    expect run(sample, sharing) fails NoPlan(again) and again == refusal
+    return
+  }
+
+  tenths = slow_general_tenths(sample, sharing)
+  guarantees = slow_guarantees(sample, tenths, sharing.own)
+  broken = broken_districts(sample, guarantees)
+  report = run(sample, sharing) catch NoPlan(refusal) {
+    expect refusal.cause is :shares(largest) and largest.units == slow_largest_tenths(sample, Map())
+    expect not broken.is_empty() and refusal.districts.map(district => district.name) == broken
+    for district in refusal.districts { expect shows_worst_cell(district, sample, guarantees) }
+    return
+  }
+
+  amounts = report.wells.map(well => Int(well.allowance_m3_per_day))
+  expect broken.is_empty() and broken_districts(sample, amounts).is_empty()
+  expect report.general_share_percent?.units == tenths
+
+  var protected = copy sample
+  for at, well in report.wells {
+    expect well.minimum_m3_per_day == sample.wells[at].demand.minimum
+    expect well.guaranteed_m3_per_day == guarantees[at]
+    expect guarantees[at] <= amounts[at] <= sample.wells[at].demand.requested
+
+    var raised = copy amounts
+    raised[at] = min(amounts[at] + 1, well.requested_m3_per_day)
+    expect well.constrained_by == broken_districts(sample, raised)
+    protected.wells[at].demand.minimum = guarantees[at]
+  }
+
+  best = best_total_by_trial(problem_of(protected, Flow.new(sample.basin)))
+  expect amounts.sum() == best and report.supply_m3_per_day == best
+  expect report.supply_bound_m3_per_day == best
+}
+
+test "each district's figures add up its wells, with the shares and without" (seed: u32) {
+  sample = random_scenario(seed, 6)
+  sharing = random_sharing(seed, sample)
+  report = run(sample, sharing) catch NoPlan(_) { return }
+  without = run(sample)
+  expect report.supply_without_shares_m3_per_day == without.supply_m3_per_day
+  for index, district in report.districts {
+    var requested = 0, supply = 0, supply_without = 0
+    for at, well in sample.wells {
+      if sample.basin.area.cells[well.cell] != :land(index) { continue }
+      requested += well.demand.requested
+      supply += report.wells[at].allowance_m3_per_day
+      supply_without += without.wells[at].allowance_m3_per_day
+    }
+
+    expect district.share_percent == (sharing.own.get(index) else report.general_share_percent)
+    expect district.requested_m3_per_day == requested and district.supply_m3_per_day == supply
+    expect district.supply_without_shares_m3_per_day == supply_without
+  }
+}
+
+test "the samples have every kind of outcome with shares" {
+  var kinds = Set<Text>()
+  for seed in 0..400 {
+    sample = random_scenario(u32(seed), 5)
+    sharing = random_sharing(u32(seed), sample)
+    general = if sharing.general is :max { "max" } else { "a percent" }
+    report = run(sample, sharing) catch NoPlan(refusal) {
+      if refusal.cause is :shares(_) { kinds.add("{general} is refused") }
+      continue
+    }
+
+    if report.supply_without_shares_m3_per_day != report.supply_m3_per_day {
+      kinds.add("{general} costs supply")
+    }
+  }
+
+  expect kinds.keys().sorted()
+    == ["a percent costs supply", "a percent is refused", "max costs supply", "max is refused"]
 }
