@@ -2,42 +2,69 @@
 import unicode
 import ./scenario { Area }
 import ./settlement_map
-import ./study { DistrictResult, NoPlan, Report, WellResult }
+import ./study { DistrictResult, NoPlan, Report }
 
 pub fn report_text(area: Area, report: Report) -> Text {
-  sections = [
-    summary(report),
-    allowances(report.wells),
-    "Eventual sinking, in mm\n" + districts(report.districts),
-    settlement_map.draw(area, report.settlement_mm),
-  ]
-
+  var sections = List<Text>()
+  sections.push(summary(report))
+  if report.has_shares() { sections.push(supply_by_district(report.districts)) }
+  sections.push(allowances(report))
+  sections.push("Eventual sinking, in mm\n" + districts(report.districts))
+  sections.push(settlement_map.draw(area, report.settlement_mm))
   sections.join("\n")
 }
 
 pub fn refusal_text(refusal: NoPlan) -> Text {
-  heading = "No plan: the protected minimums alone break these sinking limits, in mm"
-  "{heading}\n{districts(refusal.districts).trim_end()}"
+  broken = "break these sinking limits, in mm\n{districts(refusal.districts).trim_end()}"
+  match refusal.cause {
+    :minimums => "No plan: the protected minimums alone {broken}"
+    :shares(largest) =>
+      "No plan: the guaranteed shares {broken}\nEvery well could have {largest}% of its request."
+  }
 }
 
 fn summary(report: Report) -> Text {
   supply = report.supply_m3_per_day
   requested = report.wells.sum(well => Int(well.requested_m3_per_day))
   gap = report.supply_bound_m3_per_day - supply
+  plan = if report.has_shares() { "plan with these shares" } else { "plan" }
   verdict = if gap == 0 {
-    "No plan supplies more."
+    "No {plan} supplies more."
   } else {
-    "The best possible plan supplies at most {gap.with_commas()} more."
+    "The best possible {plan} supplies at most {gap.with_commas()} more."
   }
 
-  "Supply: {supply.with_commas()} of the {requested.with_commas()} m3/day requested. {verdict}\n"
+  first_line =
+    "Supply: {supply.with_commas()} of the {requested.with_commas()} m3/day requested. {verdict}\n"
+  without_shares = report.supply_without_shares_m3_per_day else return first_line
+  first_line + "Without shares: {without_shares.with_commas()} m3/day.\n"
 }
 
-fn allowances(wells: [WellResult]) -> Text {
+fn share_figure<T: Shown>(figure: T?) -> Text {
+  "{figure else panic("a report with shares has all of their figures")}"
+}
+
+fn supply_by_district(results: [DistrictResult]) -> Text {
+  var rows: List<List<Text>> = [["District", "Share (%)", "Requested", "Supply", "Without shares"]]
+  for district in results {
+    rows.push([
+      district.name,
+      share_figure(district.share_percent),
+      share_figure(district.requested_m3_per_day),
+      share_figure(district.supply_m3_per_day),
+      share_figure(district.supply_without_shares_m3_per_day),
+    ])
+  }
+
+  "Supply by district, in m3/day\n"
+    + unicode.format_table(rows, [:left, :right, :right, :right, :right])
+}
+
+fn allowances(report: Report) -> Text {
   var rows: List<List<Text>> = [
     ["Well", "Minimum", "Requested", "Allowance", "Level (m)", "Constrained by"],
   ]
-  for well in wells {
+  for well in report.wells {
     rows.push([
       well.name,
       "{well.minimum_m3_per_day}",
@@ -48,7 +75,17 @@ fn allowances(wells: [WellResult]) -> Text {
     ])
   }
 
-  "Allowances, in m3/day\n" + unicode.format_table(rows, [:left, :right, :right, :right, :right])
+  var alignments: List<unicode.Align> = [:left, :right, :right, :right, :right]
+  if report.has_shares() {
+    column = 2
+    alignments.insert(column, :right)
+    rows[0].insert(column, "Guaranteed")
+    for at, well in report.wells {
+      rows[at + 1].insert(column, share_figure(well.guaranteed_m3_per_day))
+    }
+  }
+
+  "Allowances, in m3/day\n" + unicode.format_table(rows, alignments)
 }
 
 fn districts(results: [DistrictResult]) -> Text {

@@ -1,5 +1,7 @@
-import ./samples { random_scenario }
+import ./samples { random_scenario, random_sharing }
 import ./scenario { Position }
+import ./shares { Sharing }
+import ./study { WellResult }
 
 test "the summary says how much more might be possible, if anything is" {
   sample = random_scenario(0, 0)
@@ -24,6 +26,20 @@ test "the summary says how much more might be possible, if anything is" {
     report.supply_bound_m3_per_day = bound
     expect report_text(sample.basin.area, report).lines()[0]
       == "Supply: 5,000 of the 9,000 m3/day requested. {verdict}"
+  }
+}
+
+test "with shares, the summary is about plans that meet them, and gives the supply without" {
+  sample = random_scenario(0, 0)
+  var report = study.run(sample, Sharing { general: :percent(10) })
+  report.supply_without_shares_m3_per_day = 7000
+  for (bound, verdict) in [
+    (0, "No plan with these shares supplies more."),
+    (1200, "The best possible plan with these shares supplies at most 1,200 more."),
+  ] {
+    report.supply_bound_m3_per_day = bound
+    expect report_text(sample.basin.area, report).lines()[..3]
+      == ["Supply: 0 of the 0 m3/day requested. {verdict}", "Without shares: 7,000 m3/day.", ""]
   }
 }
 
@@ -52,5 +68,35 @@ test "every well and district is printed once, with all that was found" (seed: u
     amounts = "{well.minimum_m3_per_day} {well.requested_m3_per_day} {well.allowance_m3_per_day}"
     districts = if well.constrained_by.is_empty() { "-" } else { well.constrained_by.join(", ") }
     "{well.name} {amounts} {well.water_level_m.to_fixed(2)} {districts}"
+  })
+}
+
+test "with shares, every well and district is printed with their figures too" (seed: u32) {
+  sample = random_scenario(seed, 6)
+  report = study.run(sample, random_sharing(seed, sample)) catch NoPlan(refusal) {
+    var rows = refusal.districts.map(district_row)
+    if refusal.cause is :shares(largest) {
+      rows.push("Every well could have {largest.units / 10}.{largest.units % 10}% of its request.")
+    }
+
+    expect rows_after("in mm", refusal_text(refusal)) == rows
+    return
+  }
+
+  text = report_text(sample.basin.area, report)
+  expect rows_after("Eventual sinking, in mm", text) == report.districts.map(district_row)
+  expect rows_after("Supply by district, in m3/day", text) == report.districts.map(district => {
+    tenths = district.share_percent?.units else -1
+    supply = district.supply_m3_per_day else -1
+    without = district.supply_without_shares_m3_per_day else -1
+    requested = district.requested_m3_per_day else -1
+    "{district.name} {tenths / 10}.{tenths % 10} {requested} {supply} {without}"
+  })
+
+  expect rows_after("Allowances, in m3/day", text) == report.wells.map(well => {
+    floors = "{well.minimum_m3_per_day} {well.guaranteed_m3_per_day else -1}"
+    amounts = "{well.requested_m3_per_day} {well.allowance_m3_per_day}"
+    districts = if well.constrained_by.is_empty() { "-" } else { well.constrained_by.join(", ") }
+    "{well.name} {floors} {amounts} {well.water_level_m.to_fixed(2)} {districts}"
   })
 }

@@ -48,6 +48,8 @@ pub data Report {
 
 Report is Json
 
+pub fn Report.has_shares(self) -> Bool { @general_share_percent is not none }
+
 // If it's the shares that break a limit, `largest` is the most that every well could have.
 pub type Cause = minimums | shares(largest: Percent)
 
