@@ -4,7 +4,7 @@ import json
 import system
 import ./compaction { Implausible }
 import ./flow { NoSupply }
-import ./input { BadLimit, BadScenario }
+import ./input { BadLimit, BadScenario, BadShare }
 import ./printing
 import ./study { NoPlan }
 
@@ -12,10 +12,15 @@ import ./study { NoPlan }
 data Options {
   scenario: cli.FileOrDash,
   limits: List<Text>,  // use this limit for the district with this code, in place of the scenario's
-  json: Bool,          // print JSON, with the settlement and water levels of every cell
+  // guarantee each well this percent of its request: max for the most that has a plan, or
+  // CODE=PERCENT for one district's wells
+  shares: List<Text>,
+  json: Bool,  // print JSON, with the settlement and water levels of every cell
 }
 
-Options is cli.Cli { scenario as "SCENARIO", limits as "--limit CODE=MM" }
+Options is cli.Cli {
+  scenario as "SCENARIO", limits as "--limit CODE=MM", shares as "--share PERCENT"
+}
 
 const program: Literal = "pumping-limits"
 
@@ -33,7 +38,7 @@ fn answer(options: Options) -> Text {
   source = io.reader_or_stdin(options.scenario.path()).read_all()
   var scenario = input.read_scenario(source) catch e { fail BadScenario.of(e, source) }
   input.replace_limits(edit scenario.districts, options.limits)
-  report = study.run(scenario)
+  report = study.run(scenario, input.read_sharing(scenario.districts, options.shares))
   if options.json { return json.encode(report) + "\n" }
   printing.report_text(scenario.basin.area, report)
 }
@@ -45,6 +50,7 @@ fn main() -> u8 {
       io.Error(error) => complain(:bad_input, "{error}")
       BadScenario(bad) => complain(:bad_input, "{bad.place}: {bad.reason}")
       BadLimit(bad) => complain(:bad_input, "--limit {bad.setting}: {bad.reason}")
+      BadShare(bad) => complain(:bad_input, "--share {bad.setting}: {bad.reason}")
       NoSupply(dry) => complain(
         :bad_input,
         "aquifer {dry.aquifer} at {dry.position} has no path to the sea or the water table",

@@ -6,8 +6,12 @@ import server/scenarios { CommandResult, run_command, start_command }
 // cell by 0.1 mm for each step from the coast to the well or to the cell, whichever is nearer.
 const strip: Str = embed "../examples/strip.json"
 
+// Mill's minimum is 150 here, so that it's more than some shares of its request.
+const shared_strip: Text = strip.replace(`"minimum_m3_per_day": 100`, `"minimum_m3_per_day": 150`)
+
 fn with_tool(scene: fn()) {
-  scenarios.run(main, autostart: false, files: [("strip.json", strip)], scene)
+  files: List<(Str, [u8])> = [("strip.json", strip), ("shared.json", shared_strip)]
+  scenarios.run(main, autostart: false, files: files, scene)
 }
 
 const strip_report = """
@@ -128,6 +132,283 @@ test "--json has the plan, and every cell's settlement and levels" with scenario
 
     refusal = run_command("strip.json --json --limit C=1")
     expect refusal.exit_code == 1 and refusal.stdout == "" and refusal.stderr.contains("Coast")
+  })
+}
+
+test "--share guarantees every well a percent of its request" with scenarios {
+  report = """
+    Supply: 595 of the 1,200 m3/day requested. No plan with these shares supplies more.
+    Without shares: 650 m3/day.
+
+    Supply by district, in m3/day
+    District  Share (%)  Requested  Supply  Without shares
+    Coast          45.0        700     370             450
+    Hills          45.0        500     225             200
+
+    Allowances, in m3/day
+    Well  Minimum  Guaranteed  Requested  Allowance  Level (m)  Constrained by
+    Port       50         135        300        190      -3.17  Coast
+    Mill      150         180        400        180      -5.36  Coast
+    Farm      200         225        500        225      -8.00  Coast
+
+    Eventual sinking, in mm
+    District    Limit    Worst  Where
+    Coast     100.000  100.000  row 1, column 3
+    Hills     160.000  145.000  row 1, column 5
+
+    Settlement map
+       1       5
+    1  ~ 2 5 6 7
+    Each digit's band starts at (mm)  0: 0  1: 20  2: 40  3: 60  4: 80  5: 100  6: 120  7: 140  8: 160  9: 180
+    ~ is sea, and . is outside the model.
+
+    """
+  with_tool(() => {
+    expect run_command("shared.json --share 45") == CommandResult { stdout: report }
+  })
+}
+
+test "--share max finds the largest share that has a plan" with scenarios {
+  report = """
+    Supply: 572 of the 1,200 m3/day requested. No plan with these shares supplies more.
+    Without shares: 650 m3/day.
+
+    Supply by district, in m3/day
+    District  Share (%)  Requested  Supply  Without shares
+    Coast          47.5        700     334             450
+    Hills          47.5        500     238             200
+
+    Allowances, in m3/day
+    Well  Minimum  Guaranteed  Requested  Allowance  Level (m)  Constrained by
+    Port       50         143        300        144      -2.96  Coast
+    Mill      150         190        400        190      -5.42  Coast
+    Farm      200         238        500        238      -8.18  Coast
+
+    Eventual sinking, in mm
+    District    Limit    Worst  Where
+    Coast     100.000  100.000  row 1, column 3
+    Hills     160.000  147.600  row 1, column 5
+
+    Settlement map
+       1       5
+    1  ~ 2 5 6 7
+    Each digit's band starts at (mm)  0: 0  1: 20  2: 40  3: 60  4: 80  5: 100  6: 120  7: 140  8: 160  9: 180
+    ~ is sea, and . is outside the model.
+
+    """
+  with_tool(() => {
+    expect run_command("shared.json --share max") == CommandResult { stdout: report }
+    expect run_command("shared.json --share 47.5") == CommandResult { stdout: report }
+  })
+}
+
+test "--share max leaves a district's own share as it's given" with scenarios {
+  report = """
+    Supply: 550 of the 1,200 m3/day requested. No plan with these shares supplies more.
+    Without shares: 650 m3/day.
+
+    Supply by district, in m3/day
+    District  Share (%)  Requested  Supply  Without shares
+    Coast          33.3        700     250             450
+    Hills          60.0        500     300             200
+
+    Allowances, in m3/day
+    Well  Minimum  Guaranteed  Requested  Allowance  Level (m)  Constrained by
+    Port       50         100        300        100      -2.79  Coast, Hills
+    Mill      150         150        400        150      -5.39  Coast, Hills
+    Farm      200         300        500        300      -8.98  Coast, Hills
+
+    Eventual sinking, in mm
+    District    Limit    Worst  Where
+    Coast     100.000  100.000  row 1, column 3
+    Hills     160.000  160.000  row 1, column 5
+
+    Settlement map
+       1       5
+    1  ~ 2 5 6 8
+    Each digit's band starts at (mm)  0: 0  1: 20  2: 40  3: 60  4: 80  5: 100  6: 120  7: 140  8: 160  9: 180
+    ~ is sea, and . is outside the model.
+
+    """
+  with_tool(() => {
+    expect run_command("shared.json --share max --share H=60") == CommandResult { stdout: report }
+    expect run_command("shared.json --share H=60 --share max") == CommandResult { stdout: report }
+  })
+}
+
+test "--share max is 100 if the limits allow every request" with scenarios {
+  report = """
+    Supply: 1,200 of the 1,200 m3/day requested. No plan with these shares supplies more.
+    Without shares: 1,200 m3/day.
+
+    Supply by district, in m3/day
+    District  Share (%)  Requested  Supply  Without shares
+    Coast         100.0        700     700             700
+    Hills         100.0        500     500             500
+
+    Allowances, in m3/day
+    Well  Minimum  Guaranteed  Requested  Allowance  Level (m)  Constrained by
+    Port       50         300        300        300      -6.21  -
+    Mill      150         400        400        400     -11.38  -
+    Farm      200         500        500        500     -17.18  -
+
+    Eventual sinking, in mm
+    District    Limit    Worst  Where
+    Coast     210.000  210.000  row 1, column 3
+    Hills     310.000  310.000  row 1, column 5
+
+    Settlement map
+       1       5
+    1  ~ 3 5 6 7
+    Each digit's band starts at (mm)  0: 0  1: 40  2: 80  3: 120  4: 160  5: 200  6: 240  7: 280  8: 320  9: 360
+    ~ is sea, and . is outside the model.
+
+    """
+  with_tool(() => {
+    expect run_command("shared.json --share max --limit C=210 --limit H=310")
+      == CommandResult { stdout: report }
+  })
+}
+
+test "a district's own share may be lower, and one with no wells is listed" with scenarios {
+  source = shared_strip
+    .replace("~ C C H H", "~ C C P H")
+    .replace(
+      `"H", "name": "Hills", "limit_mm": 160}`,
+      `"P", "name": "Park", "limit_mm": 70}, COAST`,
+    )
+    .replace(`"C", "name": "Coast", "limit_mm": 100`, `"H", "name": "Hills", "limit_mm": 160`)
+    .replace("COAST", `{"code": "C", "name": "Coast", "limit_mm": 100}`)
+    .replace(`300, "minimum_m3_per_day": 50`, `900, "minimum_m3_per_day": 50`)
+    .replace(`400, "minimum_m3_per_day": 150`, `200, "minimum_m3_per_day": 150`)
+    .replace(`500, "minimum_m3_per_day": 200`, `100, "minimum_m3_per_day": 0`)
+  report = """
+    Supply: 440 of the 1,200 m3/day requested. No plan with these shares supplies more.
+    Without shares: 550 m3/day.
+
+    Supply by district, in m3/day
+    District  Share (%)  Requested  Supply  Without shares
+    Hills          55.0        100      55               0
+    Park           55.0          0       0               0
+    Coast          12.5       1100     385             550
+
+    Allowances, in m3/day
+    Well  Minimum  Guaranteed  Requested  Allowance  Level (m)  Constrained by
+    Port       50         113        900        235      -2.53  Park
+    Mill      150         150        200        150      -3.41  Park
+    Farm        0          55        100         55      -3.98  Park
+
+    Eventual sinking, in mm
+    District    Limit   Worst  Where
+    Hills     160.000  75.500  row 1, column 5
+    Park       70.000  70.000  row 1, column 4
+    Coast     100.000  64.500  row 1, column 3
+
+    Settlement map
+       1       5
+    1  ~ 5 8 8 9
+    Each digit's band starts at (mm)  0: 0  1: 8  2: 16  3: 24  4: 32  5: 40  6: 48  7: 56  8: 64  9: 72
+    ~ is sea, and . is outside the model.
+
+    """
+  with_tool(() => {
+    expect run_command("- --share C=12.5 --share 55", input: source)
+      == CommandResult { stdout: report }
+  })
+}
+
+test "the general share is 0 unless it's given" with scenarios {
+  with_tool(() => {
+    expect run_command("shared.json --share H=60").stdout.contains("\nCoast           0.0  ")
+    expect run_command("shared.json --share H=60")
+      == run_command("shared.json --share H=60 --share 0")
+  })
+}
+
+test "shares that break a limit get no plan, but the share that every well could have"
+    with scenarios {
+  general = """
+    No plan: the guaranteed shares break these sinking limits, in mm
+    District    Limit    Worst  Where
+    Coast     100.000  100.100  row 1, column 3
+    Every well could have 47.5% of its request.
+
+    """
+  own = """
+    No plan: the guaranteed shares break these sinking limits, in mm
+    District    Limit    Worst  Where
+    Coast     100.000  135.000  row 1, column 3
+    Hills     160.000  235.000  row 1, column 5
+    Every well could have 47.5% of its request.
+
+    """
+  with_tool(() => {
+    expect run_command("shared.json --share 47.6" + each("", " --json"))
+      == CommandResult { exit_code: 1, stderr: general }
+    expect run_command("shared.json --share H=100 --share max")
+      == CommandResult { exit_code: 1, stderr: own }
+  })
+}
+
+test "minimums that break a limit are refused as they are without shares" with scenarios {
+  with_tool(() => {
+    refusal = run_command("shared.json --limit C=60")
+    expect refusal.exit_code == 1 and refusal.stderr.contains("minimums")
+    expect run_command("shared.json --share {each("90", "max", "H=0")} --limit C=60") == refusal
+  })
+}
+
+test "a bad --share is explained" with scenarios {
+  with_tool(() => {
+    for (settings, message) in [
+      ("H=max", "H=max: only the general share can be max"),
+      ("X=1", "X=1: no district has that code"),
+      ("=1", "=1: no district has that code"),
+      ("H=1 --share H=1", "H=1: that district is given twice"),
+      ("0 --share 0", "0: the general share is given twice"),
+      ("5 --share H=1 --share max", "max: the general share is given twice"),
+      ("max --share 5", "5: the general share is given twice"),
+    ] {
+      expect run_command("strip.json --share {settings}") == refused("--share {message}")
+    }
+
+    reason = "expected a percent from 0 to 100, with at most 1 decimal place"
+    for percent in ["", "-1", "100.1", "0.05", "45%", "MAX", "H"] {
+      for setting in ["{percent}", "H={percent}"] {
+        expect run_command("strip.json --share={setting}") == refused("--share {setting}: {reason}")
+      }
+    }
+  })
+}
+
+test "--share takes any code that a district can have" with scenarios {
+  with_tool(() => {
+    code = each("max", "a=b", "50")
+    source = shared_strip.replace("H H", "{code} {code}").replace(`"H"`, "\"{code}\"")
+    expect run_command("- --share {code}=60 --share max", input: source)
+      == run_command("shared.json --share H=60 --share max")
+  })
+}
+
+test "--json has the shares' figures only with --share" with scenarios {
+  with_tool(() => {
+    report = json.parse(run_command("shared.json --json --share max --share H=60").stdout)
+    expect report.at("supply_m3_per_day").int() == 550
+    expect report.at("general_share_percent").json() == "33.3"
+    expect report.at("supply_without_shares_m3_per_day").int() == 650
+    expect report.at("wells").item(0).at("minimum_m3_per_day").int() == 50
+    expect report.at("wells").item(0).at("guaranteed_m3_per_day").int() == 100
+
+    hills = report.at("districts").item(1)
+    expect hills.at("share_percent").json() == "60.0"
+    expect hills.at("requested_m3_per_day").int() == 500
+    expect hills.at("supply_m3_per_day").int() == 300
+    expect hills.at("supply_without_shares_m3_per_day").int() == 200
+
+    plain = run_command("shared.json --json").stdout
+    expect not plain.contains("share") and not plain.contains("guaranteed")
+    expect json.parse(plain).at("districts").item(1).json()
+      == `{"name":"Hills","limit_mm":160.000,"worst_sinking_mm":140,"worst_at":{"row":1,"column":5}}`
   })
 }
 
