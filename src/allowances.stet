@@ -48,11 +48,13 @@ pub fn Problem.sinking_at_sites(self, amounts: [Amount]) -> List<i128> {
   claim every site, total in result { total == @sinking(amounts, site) }
 
   var totals = List.filled(@sites.size, i128(0))
-  for well, column in @rates {
-    invariant every site, total in totals { total == @sinking_from(amounts, site, well) }
+  totals.parallel_chunks(1024, (first, edit part) => {
+    for well, column in @rates {
+      invariant every at, total in part { total == @sinking_from(amounts, first + at, well) }
 
-    add_well(edit totals, column, amounts[well])
-  }
+      add_well(edit part, column[first..first + part.size], amounts[well])
+    }
+  })
 
   totals
 }

@@ -76,3 +76,15 @@ test "a well is constrained by the districts that one more cubic meter would bre
 test "a well that has its request isn't constrained, even at a limit" {
   expect constraints_when_full(two_wells(50, 40)) == [[false, false], [false, false]]
 }
+
+test "every site's sinking is added up, however the sites are divided among cores" {
+  count = each(1, 1024, 1025, 3000)
+  problem = Problem {
+    district_count: 1,
+    sites: List.filled(count, Site { district: 0, limit: 0 }),
+    demands: List.filled(2, Demand { minimum: 0, requested: 10 }),
+    rates: [List.filled_by(count, site => Femtometers(site)), List.filled(count, 7)],
+  }
+
+  expect problem.sinking_at_sites([2, 3]) == List.filled_by(count, site => i128(2 * site + 21))
+}
