@@ -1,5 +1,5 @@
 #!/usr/bin/env python3
-"""A scenario of Jakarta's size takes about as long whatever its ground is like.
+"""A scenario of Jakarta's size takes about as long whatever its ground is like, and shares don't triple that.
 
 Times are compared with a typical scenario's on the same machine, so run this while it's idle:
 
@@ -15,6 +15,7 @@ import time
 
 SIDE, WELLS = 120, 4500
 MAX_TIMES_TYPICAL = 4
+MAX_TIMES_WITHOUT_SHARES = 3
 
 
 def scenario(layers=3, spread=0.3, most_requested=200, cell_size=250, transmissivity=200, conductivity=2e-4):
@@ -43,9 +44,9 @@ def scenario(layers=3, spread=0.3, most_requested=200, cell_size=250, transmissi
     })
 
 
-def seconds_for(source, timeout=None):
+def timed_run(source, *options, timeout=None):
     start = time.monotonic()
-    run = subprocess.run([os.environ["PROGRAM"], "--json", "-"], input=source, text=True,
+    run = subprocess.run([os.environ["PROGRAM"], "--json", *options, "-"], input=source, text=True,
                          stdout=subprocess.PIPE, check=True, timeout=timeout)
     seconds = time.monotonic() - start
 
@@ -53,7 +54,15 @@ def seconds_for(source, timeout=None):
     report = json.loads(run.stdout)
     cut = sum(bool(well["constrained_by"]) for well in report["wells"])
     assert report["supply_bound_m3_per_day"] - report["supply_m3_per_day"] <= cut
-    return seconds
+    return seconds, report
+
+
+def times_with_shares(source, seconds_without):
+    """The largest share takes work to find, and half of it leaves more to search."""
+    timeout = MAX_TIMES_WITHOUT_SHARES * seconds_without
+    seconds_at_max, report = timed_run(source, "--share", "max", timeout=timeout)
+    seconds_at_half, _ = timed_run(source, "--share", f"{report['general_share_percent'] / 2:.1f}", timeout=timeout)
+    return max(seconds_at_max, seconds_at_half) / seconds_without
 
 
 # From a few cells to thousands end at their limit, with wells that act together or alone.
@@ -67,12 +76,17 @@ cases = [
 # A well's effect fades by hundreds of orders of magnitude across the map.
 cases += [dict(cell_size=1000, transmissivity=10, conductivity=conductivity) for conductivity in (0.1, 0.5)]
 
-typical = seconds_for(scenario())
+# Few wells are cut, or none, so the run without shares is as quick as any.
+cases += [dict(layers=1, spread=0, most_requested=most_requested) for most_requested in (10, 50)]
+
+typical, _ = timed_run(scenario())
 print(f"{typical:5.1f} s  typical", flush=True)
 too_slow = 0
 for case in cases:
     try:
-        print(f"{seconds_for(scenario(**case), MAX_TIMES_TYPICAL * typical):5.1f} s  {case}", flush=True)
+        source = scenario(**case)
+        seconds, _ = timed_run(source, timeout=MAX_TIMES_TYPICAL * typical)
+        print(f"{seconds:5.1f} s, times {times_with_shares(source, seconds):.1f} with shares  {case}", flush=True)
     except subprocess.TimeoutExpired:
         print(f"too slow {case}", flush=True)
         too_slow += 1

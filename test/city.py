@@ -1,5 +1,5 @@
 #!/usr/bin/env python3
-"""Runs a scenario of Jakarta's size, and checks the answer against the physics, cell by cell."""
+"""Runs a scenario of Jakarta's size, with shares and without, and checks it against the physics, cell by cell."""
 import json
 import math
 import os
@@ -45,48 +45,74 @@ scenario = {
     "wells": wells,
 }
 
-run = subprocess.run([os.environ["PROGRAM"], "--json", "-"], input=json.dumps(scenario), text=True,
-                     stdout=subprocess.PIPE, check=True)
-report = json.loads(run.stdout)
 
-assert [well["name"] for well in report["wells"]] == [well["name"] for well in wells]
-pumped = {}
-for well, result in zip(wells, report["wells"]):
-    allowance = result["allowance_m3_per_day"]
-    assert type(allowance) is int
-    assert well["minimum_m3_per_day"] <= allowance <= well["requested_m3_per_day"]
-    assert bool(result["constrained_by"]) == (allowance < well["requested_m3_per_day"])
-    place = (int(well["aquifer"]), well["row"] - 1, well["column"] - 1)
-    pumped[place] = pumped.get(place, 0) + allowance
-
-supply = report["supply_m3_per_day"]
-assert supply == sum(pumped.values())
-assert supply <= report["supply_bound_m3_per_day"] <= supply * 1.0005
+def run(*options):
+    return subprocess.run([os.environ["PROGRAM"], "--json", *options, "-"], input=json.dumps(scenario),
+                          text=True, capture_output=True)
 
 
-def level(layer, row, column):
+def level(report, layer, row, column):
     return 0 if layer < 0 or row == 0 else report["aquifers"][layer]["water_level_m"][row][column]
 
 
-def inflow(layer, row, column):
-    here, total = level(layer, row, column), 0
+def inflow(report, layer, row, column):
+    here, total = level(report, layer, row, column), 0
     for r, c in ((row - 1, column), (row + 1, column), (row, column - 1), (row, column + 1)):
         if r < SIDE and 0 <= c < SIDE:
             resistance = 0.5 / transmissivity[layer][row][column] + 0.5 / transmissivity[layer][r][c]
-            total += (level(layer, r, c) - here) / resistance
+            total += (level(report, layer, r, c) - here) / resistance
     for other, clay in ((layer - 1, layer), (layer + 1, layer + 1)):
         if clay < LAYERS:
-            gradient = (level(other, row, column) - here) / thickness[clay][row][column]
+            gradient = (level(report, other, row, column) - here) / thickness[clay][row][column]
             total += CONDUCTIVITY * gradient * CELL_SIZE**2
     return total
 
 
-for row in range(1, SIDE):
-    for column in range(SIDE):
-        sinking_mm = 0
-        for layer in range(LAYERS):
-            assert abs(inflow(layer, row, column) - pumped.get((layer, row, column), 0)) < 1e-8
-            drawdown = -(level(layer - 1, row, column) + level(layer, row, column)) / 2
-            sinking_mm += 1000 * STORAGE * thickness[layer][row][column] * drawdown
-        assert sinking_mm <= limits[district_at(row, column)] + 1e-6
-        assert -1e-6 <= report["settlement_mm"][row][column] - sinking_mm <= 0.001 + 1e-6
+def checked_report(*options):
+    finished = run(*options)
+    assert finished.returncode == 0, finished.stderr
+    report = json.loads(finished.stdout)
+
+    assert [well["name"] for well in report["wells"]] == [well["name"] for well in wells]
+    pumped = {}
+    for well, result in zip(wells, report["wells"]):
+        allowance = result["allowance_m3_per_day"]
+        assert type(allowance) is int
+        assert well["minimum_m3_per_day"] <= allowance <= well["requested_m3_per_day"]
+        assert bool(result["constrained_by"]) == (allowance < well["requested_m3_per_day"])
+        place = (int(well["aquifer"]), well["row"] - 1, well["column"] - 1)
+        pumped[place] = pumped.get(place, 0) + allowance
+
+    supply = report["supply_m3_per_day"]
+    assert supply == sum(pumped.values())
+    assert supply <= report["supply_bound_m3_per_day"] <= supply * 1.0005
+
+    for row in range(1, SIDE):
+        for column in range(SIDE):
+            sinking_mm = 0
+            for layer in range(LAYERS):
+                assert abs(inflow(report, layer, row, column) - pumped.get((layer, row, column), 0)) < 1e-8
+                drawdown = -(level(report, layer - 1, row, column) + level(report, layer, row, column)) / 2
+                sinking_mm += 1000 * STORAGE * thickness[layer][row][column] * drawdown
+            assert sinking_mm <= limits[district_at(row, column)] + 1e-6
+            assert -1e-6 <= report["settlement_mm"][row][column] - sinking_mm <= 0.001 + 1e-6
+    return report
+
+
+plain = checked_report()
+shared = checked_report("--share", "max", "--share", "0=0.5")
+assert shared["supply_without_shares_m3_per_day"] == plain["supply_m3_per_day"]
+
+general_tenths = round(10 * shared["general_share_percent"])
+assert general_tenths > 5
+supplies_without = [0] * len(limits)
+for well, result, without in zip(wells, shared["wells"], plain["wells"]):
+    district = district_at(well["row"] - 1, well["column"] - 1)
+    tenths = 5 if district == 0 else general_tenths
+    guarantee = max(well["minimum_m3_per_day"], math.ceil(well["requested_m3_per_day"] * tenths / 1000))
+    assert result["guaranteed_m3_per_day"] == guarantee <= result["allowance_m3_per_day"]
+    supplies_without[district] += without["allowance_m3_per_day"]
+assert [district["supply_without_shares_m3_per_day"] for district in shared["districts"]] == supplies_without
+
+refusal = run("--share", str((general_tenths + 1) / 10), "--share", "0=0.5")
+assert refusal.returncode == 1 and "the guaranteed shares break" in refusal.stderr
