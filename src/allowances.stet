@@ -104,9 +104,17 @@ pub proof fn no_plan_is_missed(problem: Problem, amounts: [Amount]) {
   require problem.meets_demands(amounts), problem.is_within_limits(amounts)
   claim problem.is_within_limits(problem.minimums())
 
+  less_is_within_limits(problem, problem.minimums(), amounts)
+}
+
+pub proof fn less_is_within_limits(problem: Problem, less: [Amount], more: [Amount]) {
+  require less.size == more.size, every well, amount in less { amount <= more[well] }
+  require problem.is_within_limits(more)
+  claim problem.is_within_limits(less)
+
   // No rate is negative, so pumping less never sinks a site further.
   prove every site in 0..problem.sites.size {
-    problem.sinking(problem.minimums(), site) <= problem.sinking(amounts, site)
+    problem.sinking(less, site) <= problem.sinking(more, site)
   }
 }
 
@@ -218,6 +226,7 @@ pub fn Plan.fill(edit self) {
   claim @problem == old @problem
   claim @is_full()
   claim @amounts.sum() >= old @amounts.sum()
+  claim (old self).can_grow_to(@amounts)
 
   for well in 0..@problem.demands.size { @raise(well, @problem.demands[well].requested) }
 }

@@ -29,6 +29,7 @@ pub const usual_budget = 2_000_000_000
 // A branch that has been started is finished, so any positive budget solves the fractional problem.
 pub fn best_plan(start: Plan, budget: Int) -> Found {
   claim result.plan.problem == start.problem
+  claim start.can_grow_to(result.plan.amounts)
   claim result.plan.is_full()
   claim result.plan.amounts.sum() <= result.upper_bound
   claim every rival: List<Amount> {
@@ -109,7 +110,10 @@ fn every_plan(start: Plan) -> Branch {
 
 // Returns none if even the low ends break a limit, since then no plan is within the spans.
 fn at_low_ends(start: Plan, spans: [Span]) -> Plan? {
-  claim if result is some(plan) { plan.problem == start.problem }
+  claim if result is some(plan) {
+    plan.problem == start.problem and start.can_grow_to(plan.amounts)
+  }
+
   claim if result is some(plan) {
     spans.size <= plan.amounts.size and every well, span in spans { plan.amounts[well] >= span.low }
   }
@@ -142,16 +146,25 @@ fn at_low_ends(start: Plan, spans: [Span]) -> Plan? {
 // Rounds every amount down, and then rounds up those that fit, largest fraction first.
 fn rounded(take plan: Plan, amounts: [F64]) -> Plan {
   claim result.problem == old plan.problem
+  claim (old plan).can_grow_to(result.amounts)
   claim result.is_full()
   claim result.amounts.sum() >= old plan.amounts.sum()
 
   floors = amounts.map(amount => amount.floor().to_int() else panic("the amounts are finite"))
-  for well, floor in floors { plan.raise(well, floor) }
+  for well, floor in floors {
+    invariant (old plan).can_grow_to(plan.amounts)
+
+    plan.raise(well, floor)
+  }
 
   var wells = List.filled_by(amounts.size, well => well)
   wells.retain(well => amounts[well] > F64(floors[well]))
   wells.sort_by(well => F64(floors[well]) - amounts[well])
-  for well in wells { plan.raise(well, floors[well] + 1) }
+  for well in wells {
+    invariant (old plan).can_grow_to(plan.amounts)
+
+    plan.raise(well, floors[well] + 1)
+  }
 
   plan.fill()
   plan

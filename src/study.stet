@@ -5,7 +5,7 @@ import ./compaction
 import ./flow { Flow }
 import ./scenario { Amount, Limit, Position, Scenario }
 import ./search { Found }
-import ./shares { Percent, Shares, Sharing, largest_share }
+import ./shares { Percent, Shares, Sharing, largest_share, shares_asked, zero_shares_are_minimums }
 
 // Here and in the other results, the optional fields are there only in a study with shares.
 pub data WellResult {
@@ -66,15 +66,17 @@ pub fn run(scenario: Scenario, sharing: Sharing? = none) -> Report {
   }
 
   claim if succeeds {
-    bounds_the_supply(result, problem_of(scenario, Flow.new(scenario.basin)))
+    problem = problem_of(scenario, Flow.new(scenario.basin))
+    keeps_the_shares(result, scenario, sharing, problem)
+      and bounds_the_supply(result, scenario, result.shares(sharing), problem)
   }
 
   claim if fails NoPlan(refusal) {
-    names_broken_districts(refusal, scenario, problem_of(scenario, Flow.new(scenario.basin)))
+    explains_the_refusal(refusal, scenario, sharing, problem_of(scenario, Flow.new(scenario.basin)))
   }
 
   claim if Flow.new(scenario.basin) returns flow and problem_of(scenario, flow) returns problem {
-    if problem.is_within_limits(problem.minimums()) { succeeds } else { fails NoPlan(_) }
+    if shares_asked(sharing, 0).have_plan(scenario, problem) { succeeds } else { fails NoPlan(_) }
   }
 
   // The harm to rule out, in the map's own terms: no land sinks past its district's limit.
@@ -94,6 +96,10 @@ pub fn run(scenario: Scenario, sharing: Sharing? = none) -> Report {
 
 spec fn Report.allowances(self) -> List<Amount> { @wells.map(well => well.allowance_m3_per_day) }
 
+spec fn Report.shares(self, sharing: Sharing?) -> Shares {
+  shares_asked(sharing, @general_share_percent else 0)
+}
+
 // Every well appears once, in order, with an allowance from its minimum to its request.
 spec fn lists_each_well(results: [WellResult], scenario: Scenario) -> Bool {
   results.size == scenario.wells.size and every at, well in scenario.wells {
@@ -104,12 +110,39 @@ spec fn lists_each_well(results: [WellResult], scenario: Scenario) -> Bool {
   }
 }
 
+// The allowances meet the shares that were asked for, and `max` is the largest that has a plan.
+spec fn keeps_the_shares(
+  report: Report,
+  scenario: Scenario,
+  sharing: Sharing?,
+  problem: Problem,
+) -> Bool {
+  shares = report.shares(sharing)
+  asked = sharing else return not report.has_shares()
+  shares.are_met(scenario, report.allowances())
+    and shows_the_shares(report, scenario, shares)
+    and if asked.general is :max { shares.are_largest(scenario, problem) }
+}
+
+spec fn shows_the_shares(report: Report, scenario: Scenario, shares: Shares) -> Bool {
+  report.general_share_percent == shares.general
+    and report.wells.size == scenario.wells.size
+    and every at, well in report.wells {
+      well.guaranteed_m3_per_day == shares.least_amounts(scenario)[at]
+    }
+}
+
 // The supply is the sum of the allowances, and no allowances that obey the rules exceed the bound.
-spec fn bounds_the_supply(report: Report, problem: Problem) -> Bool {
+spec fn bounds_the_supply(
+  report: Report,
+  scenario: Scenario,
+  shares: Shares,
+  problem: Problem,
+) -> Bool {
   report.supply_m3_per_day == report.allowances().sum()
     and report.supply_m3_per_day <= report.supply_bound_m3_per_day
     and every rival: List<Amount> {
-      if problem.meets_demands(rival) and problem.is_within_limits(rival) {
+      if shares.are_met(scenario, rival) and problem.is_within_limits(rival) {
         rival.sum() <= report.supply_bound_m3_per_day
       }
     }
@@ -142,10 +175,38 @@ spec fn explains_each_cut(report: Report, scenario: Scenario, problem: Problem) 
   }
 }
 
-spec fn names_broken_districts(refusal: NoPlan, scenario: Scenario, problem: Problem) -> Bool {
-  refusal.districts.size > 0
-    and refusal.districts.map(district => district.name)
-      == district_names(scenario, district => problem.breaks(problem.minimums(), district))
+// The minimums are blamed if they alone break a limit. Otherwise the guarantees are, and the
+// refusal has the largest share that every well could have.
+spec fn explains_the_refusal(
+  refusal: NoPlan,
+  scenario: Scenario,
+  sharing: Sharing?,
+  problem: Problem,
+) -> Bool {
+  match refusal.cause {
+    :minimums => are_broken_by(refusal.districts, scenario, problem, problem.minimums())
+    :shares(general) => problem.is_within_limits(problem.minimums())
+      and are_broken_by(
+        refusal.districts,
+        scenario,
+        problem,
+        shares_asked(sharing, 0).least_amounts(scenario),
+      )
+      and Shares { general }.have_plan(scenario, problem)
+      and Shares { general }.are_largest(scenario, problem)
+  }
+}
+
+// These are exactly the districts whose limits the amounts break, and there's at least one.
+spec fn are_broken_by(
+  districts: [DistrictResult],
+  scenario: Scenario,
+  problem: Problem,
+  amounts: [Amount],
+) -> Bool {
+  districts.size > 0
+    and districts.map(district => district.name)
+      == district_names(scenario, district => problem.breaks(amounts, district))
 }
 
 // There's a site for each land cell, under that cell's district and its limit.
@@ -186,12 +247,23 @@ fn problem_of(scenario: Scenario, flow: Flow) -> Problem {
 fn decide(scenario: Scenario, sharing: Sharing?, flow: Flow, problem: Problem) -> Report {
   proved require problem.demands == scenario.wells.map(well => well.demand)
   proved require problem.district_count == scenario.districts.size
-  claim succeeds == problem.is_within_limits(problem.minimums())
+  claim succeeds == shares_asked(sharing, 0).have_plan(scenario, problem)
   claim if succeeds { lists_each_well(result.wells, scenario) }
   claim if succeeds { problem.is_within_limits(result.allowances()) }
   claim if succeeds { explains_each_cut(result, scenario, problem) }
-  claim if succeeds { bounds_the_supply(result, problem) }
-  claim if fails refusal { names_broken_districts(refusal, scenario, problem) }
+  claim if succeeds { keeps_the_shares(result, scenario, sharing, problem) }
+  claim if succeeds {
+    bounds_the_supply(result, scenario, result.shares(sharing), problem)
+  }
+
+  claim if fails refusal { explains_the_refusal(refusal, scenario, sharing, problem) }
+
+  proof zero_shares_are_minimums(scenario, problem)
+  prove if shares_asked(sharing, 0).have_plan(scenario, problem) {
+    problem.is_within_limits(problem.minimums())
+  } by {
+    allowances.no_plan_is_missed(problem, shares_asked(sharing, 0).least_amounts(scenario))
+  }
 
   at_minimums = Plan.at_minimums(problem) else fail NoPlan {
     cause: :minimums,
@@ -212,12 +284,27 @@ fn decide(scenario: Scenario, sharing: Sharing?, flow: Flow, problem: Problem) -
 
 // Returns the districts whose limits these amounts break.
 fn broken_limits(scenario: Scenario, problem: Problem, amounts: [Amount]) -> List<DistrictResult> {
+  proved require problem.district_count == scenario.districts.size
+  claim if not problem.is_within_limits(amounts) {
+    are_broken_by(result, scenario, problem, amounts)
+  }
+
   districts = district_results(scenario, problem, problem.sinking_at_sites(amounts))
   flagged(problem.broken_by(amounts)).map(at => districts[at])
 }
 
 // Reports on the best plan that gives no well less than `start` does.
 fn best_report(scenario: Scenario, flow: Flow, start: Plan) -> Report {
+  proved require start.problem.demands == scenario.wells.map(well => well.demand)
+  proved require start.problem.district_count == scenario.districts.size
+  claim lists_each_well(result.wells, scenario) and not result.has_shares()
+  claim start.can_grow_to(result.allowances())
+  claim explains_each_cut(result, scenario, start.problem)
+  claim result.supply_m3_per_day == result.allowances().sum()
+  claim every rival: List<Amount> {
+    if start.can_grow_to(rival) { rival.sum() <= result.supply_bound_m3_per_day }
+  }
+
   problem = start.problem
   Found { plan, upper_bound } = search.best_plan(start, search.usual_budget)
   sinking = problem.sinking_at_sites(plan.amounts)
@@ -238,6 +325,16 @@ fn best_report(scenario: Scenario, flow: Flow, start: Plan) -> Report {
 
 // Adds what the shares guarantee, and what they cost next to the plan without them.
 fn Report.add_shares(edit self, scenario: Scenario, shares: Shares, without_shares: Plan) {
+  require @wells.size == scenario.wells.size
+  claim shows_the_shares(self, scenario, shares)
+  claim @allowances() == (old self).allowances()
+  claim every at, well in @wells {
+    identical(well, WellResult {
+      ..(old @wells)[at],
+      guaranteed_m3_per_day: well.guaranteed_m3_per_day,
+    })
+  }
+
   @general_share_percent = shares.general
   @supply_without_shares_m3_per_day = without_shares.total()
   for well, guarantee in shares.guarantees(scenario) {
