@@ -90,8 +90,6 @@ pub fn Plan.at(problem: Problem, take amounts: List<Amount>) -> Plan? {
   sinking = problem.sinking_at_sites(amounts)
   var headroom = List<Femtometers>()
   for at, site in problem.sites {
-    invariant every done in 0..at { headroom[done] == problem.sites[done].limit - sinking[done] }
-
     if sinking[at] > site.limit { return none }
     headroom.push(Femtometers(site.limit - sinking[at]))
   }
@@ -104,6 +102,7 @@ pub proof fn no_plan_is_missed(problem: Problem, amounts: [Amount]) {
   require problem.meets_demands(amounts), problem.is_within_limits(amounts)
   claim problem.is_within_limits(problem.minimums())
 
+  // No allowances are less than the minimums.
   less_is_within_limits(problem, problem.minimums(), amounts)
 }
 

@@ -151,11 +151,7 @@ fn rounded(take plan: Plan, amounts: [F64]) -> Plan {
   claim result.amounts.sum() >= old plan.amounts.sum()
 
   floors = amounts.map(amount => amount.floor().to_int() else panic("the amounts are finite"))
-  for well, floor in floors {
-    invariant (old plan).can_grow_to(plan.amounts)
-
-    plan.raise(well, floor)
-  }
+  for well, floor in floors { plan.raise(well, floor) }
 
   var wells = List.filled_by(amounts.size, well => well)
   wells.retain(well => amounts[well] > F64(floors[well]))

@@ -154,8 +154,10 @@ pub fn largest_share(scenario: Scenario, problem: Problem, own: OwnShares) -> Pe
 
   var low: Percent = 0, high: Percent = 100
   while low < high {
-    invariant low <= high
+    // The low end has a plan, unless it's still 0.
     invariant low == 0 or Shares { general: low, own }.have_plan(scenario, problem)
+
+    // Nothing above the high end has one.
     invariant Shares { general: high, own }.are_largest(scenario, problem)
 
     middle = Percent(Tenths.units((low.units + high.units + 1) / 2))
