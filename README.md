@@ -11,6 +11,7 @@ settlement map.
     tmp/main examples/strip.json                                # small enough to check by hand
     tmp/main examples/jakarta.json                              # Jakarta's shape, with invented numbers
     tmp/main examples/jakarta.json --limit N=100 --limit W=150  # compare other limits, in mm
+    tmp/main examples/jakarta.json --share max --share N=30     # share the cuts
     tmp/main examples/jakarta.json --json                       # with every cell's levels and settlement
 
 The first example's report begins:
@@ -28,9 +29,36 @@ would break that district's limit. The command first finds the best amounts with
 however long that takes. Its search for the best whole amounts then stops after a fixed amount of
 work. If it hasn't finished by then, the first line says how much more might be possible.
 
-The exit code is 0 for a plan, 1 if the protected minimums alone break a limit (the districts are
-named on standard error), 2 for bad input, and 3 if the output couldn't be written. It's 141 if
-the output was a pipe that closed, and 102 if memory ran out.
+The exit code is 0 for a plan, 1 if the protected minimums or the guaranteed shares break a limit
+(the districts are named on standard error), 2 for bad input, and 3 if the output couldn't be
+written. It's 141 if the output was a pipe that closed, and 102 if memory ran out.
+
+## Sharing the cuts
+
+The largest supply usually leaves some wells everything and others their minimums. `--share`
+guarantees every well a percent of its request, from 0 to 100, to one decimal place. It can be
+repeated, in any order, but the general share and each district can be given only once.
+
+| Setting | Meaning |
+|---|---|
+| `--share 45` | The general share, which is otherwise 0. |
+| `--share N=12.5` | The share of the wells that stand in district N, in place of the general one, even if it's lower. |
+| `--share max` | The largest general share that has a plan. Districts' own shares stay as given. |
+
+A well's guarantee is its share of its request, rounded up to a whole cubic meter, or its protected
+minimum if that's more. The supply and its bound are then over the plans that meet every guarantee.
+The report adds each well's guarantee, each district's share, request and supply, and the supply
+without shares, in all and by district. With `--json`, those are:
+
+| In | Fields |
+|---|---|
+| The report | `general_share_percent`, `supply_without_shares_m3_per_day` |
+| Each well | `guaranteed_m3_per_day` |
+| Each district | `share_percent`, `requested_m3_per_day`, `supply_m3_per_day`, `supply_without_shares_m3_per_day` |
+
+If the minimums fit but the guarantees break a limit, the refusal gives the sinking under the
+guarantees (for `max`, at a general share of 0). It ends with the share that every well could have,
+which is what `max` finds when no district has its own.
 
 ## The scenario
 
@@ -60,28 +88,36 @@ and steady: it leaves out time, aquifers that run dry, and clay's memory of earl
 On four cores, 120 × 120 cells with 3 aquifers and 4,500 wells take about 10 s and 0.7 GB, and
 200 × 200 cells with 5,000 wells take about a minute and 2.3 GB. It takes longer where
 thousands of cells end at their limit, as in uniform ground: up to 30 s for the first size.
+With shares, the search runs twice, and runs of that size have taken up to twice as long.
 
 ## What's proved, and what's tested
 
-The proofs start from a scenario that has been read, and end at the report or the refusal, before
-it's printed. The main claims are on `run`, in [src/study.stet](src/study.stet). They don't show
-that the command finishes, or that it can't crash.
+The proofs start from a scenario and shares that have been read, and end at the report or the
+refusal, before it's printed. The main claims are on `run`, in [src/study.stet](src/study.stet).
+They don't show that the command finishes, or that it can't crash. Without shares, a well's
+guarantee is its protected minimum.
 
 It's proved that:
 - A report lists every well once, in order, with its own minimum and request, and a whole allowance
   from the one to the other.
+- With shares, the report has each well's guarantee, and no allowance is less. The general share is
+  the one that was given, if it wasn't `max`.
 - The supply is the sum of the allowances, and the stated bound is at least the supply.
 
 The other proofs take as given the computed table of how far each land cell sinks for each cubic
 meter per day from each well. By that table, it's proved that:
 - No land cell on the map sinks past the limit of the district that it's in.
-- Once the table has been made, there's a plan exactly when the protected minimums break no limit.
-  If they do break one, so would any other allowances.
-- A refusal names exactly the districts whose limits the minimums break.
+- Once the table has been made, there's a plan exactly when the guarantees break no limit. If they
+  do break one, so would any other allowances that meet them.
+- A refusal blames the minimums exactly when they alone break a limit, and otherwise the guarantees.
+  It names exactly the districts whose limits those break.
+- The share that `max` finds has a plan, and no larger one does. The same holds for the share that a
+  refusal says every well could have.
 - Each well has the names of exactly the districts that constrain it, and every well that's cut has
   at least one.
-- No allowances that obey the rules supply more than the stated bound, whatever the size of the
-  scenario. So if the bound equals the supply, no plan supplies more.
+- No allowances that are from the guarantees to the requests, and within the limits, supply more
+  than the stated bound, whatever the size of the scenario. So if the bound equals the supply, no
+  such plan supplies more.
 
 These are only tested:
 - The water levels, by the balance of water in every cell, and against De Glee's formula for a leaky
@@ -92,11 +128,15 @@ These are only tested:
   construction for up to 60. With 4,500 wells in varied ground, the bound has to be within 0.05% of
   the supply. Where most wells get a cubic meter or none, it can be over 10% above the supply.
 - The figures for sinking and water levels in a report or a refusal, and each district's worst cell.
-- Reading the scenario and `--limit`, the map, the printed report and its JSON, and the exit codes.
+- The figures in "Supply by district", and the supply without shares, which are compared with a run
+  that has no shares.
+- Reading the scenario, `--limit` and `--share`, the map, the printed report and its JSON, and the
+  exit codes.
 - That a scenario gets the same plan on one core as on several, and that a deep search takes little
   memory.
-- That 14 kinds of ground, at Jakarta's size, each take under four times as long as a typical
-  one. That's in [slow/speed.py](slow/speed.py), which is run by hand.
+- That 16 kinds of ground, at Jakarta's size, each take under four times as long as a typical
+  one, and under three times as long with shares as without. That's in
+  [slow/speed.py](slow/speed.py), which is run by hand.
 
 The drawn scenarios have 1 to 3 aquifers and 1 to 4 districts, with and without a water table, and
 with cells of no transmissivity or no storage. Nothing has been compared with field data.
