@@ -1,10 +1,10 @@
 # Notes
 
 ## Open questions about the spec
-None.
+- What should a cap below a well's protected minimum do? The ticket for `--cap` allows no well more than the cap, and the spec allows none less than its minimum, so no plan can keep both. For now that cap is refused as bad input, as a request that's edited to below its minimum is. So the Jakarta example takes no cap under 1,000. The other way would be to let those wells keep their minimums, over the cap.
 
 ## Rules that must always hold
-A well's guarantee is its share of its request, rounded up to a whole cubic meter, or its protected minimum if that's more. Without `--share`, it's the protected minimum.
+A well's guarantee is its share of its request, rounded up to a whole cubic meter, or its protected minimum if that's more. Without `--share`, it's the protected minimum. With `--cap`, a request over the cap counts as the cap, in all of these rules.
 
 1. No well is allowed more than it requested, or less than its guarantee.
 2. Under a plan, no spot in any district sinks past that district's limit.
@@ -14,6 +14,8 @@ A well's guarantee is its share of its request, rounded up to a whole cubic mete
 6. No plan that meets the guarantees supplies more than the stated bound. Where the supply is less than that, the report gives the gap.
 7. The water levels balance: in every cell, what flows in is what flows out or is pumped.
 8. The share that `--share max` finds has a plan, and unless it's 100, a tenth of a percent more has none.
+9. With a cap, no well is allowed more than the cap.
+10. A cap never raises a request, and never lowers a protected minimum.
 
 ## Other rules
 - A limit holds at a district's worst cell, and sinking may reach it exactly.
@@ -23,6 +25,7 @@ A well's guarantee is its share of its request, rounded up to a whole cubic mete
 - A percent is read by its value, as a limit is, so 45.50 is 45.5. It's always shown with one decimal place.
 - If every well stands in a district with its own share, and there's a plan, `--share max` finds 100.
 - The figures without shares are those of the plan that the command gives without `--share`. If that plan has a gap, a plan with shares may supply more than it, by up to that gap.
+- A cap below any protected minimum is bad input, even if the minimums also break a limit. The message names the well with the largest minimum, the first if there's a tie, since that minimum is the lowest cap that's accepted.
 - Sinking is shown rounded up to 0.001 mm, so it looks over a limit only if it is.
 - A well's effect on a cell is rounded down to a femtometer, which leaves out less than 0.001 mm for each billion cubic meters per day.
 - The same scenario always gets the same plan, even where several supply as much.
