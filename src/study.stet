@@ -7,7 +7,7 @@ import ./scenario { Amount, Limit, Position, Scenario }
 import ./search { Found }
 import ./shares { Percent, Shares, Sharing, largest_share, shares_asked, zero_shares_are_minimums }
 
-// Here and in the other results, the optional fields are there only in a study with shares.
+// Here and in a district's result, the optional fields are there only in a study with shares.
 pub data WellResult {
   name: Text,
   minimum_m3_per_day: Amount,
@@ -34,12 +34,15 @@ pub type LandMap = List<List<F64?>>
 
 pub data AquiferResult { name: Text, water_level_m: LandMap }
 
-// No plan that meets the guarantees supplies more than `supply_bound_m3_per_day`.
+// No plan that meets the guarantees supplies more than `supply_bound_m3_per_day`. The optional
+// fields are there only in a study with shares, or with a cap.
 pub data Report {
   supply_m3_per_day: Int,
   supply_bound_m3_per_day: Int,
   general_share_percent: Percent? = none,
   supply_without_shares_m3_per_day: Int? = none,
+  cap_m3_per_day: Amount? = none,
+  removed_by_cap_m3_per_day: Int? = none,
   wells: List<WellResult>,
   districts: List<DistrictResult>,
   settlement_mm: LandMap,
