@@ -25,6 +25,7 @@ A well's guarantee is its share of its request, rounded up to a whole cubic mete
 - A percent is read by its value, as a limit is, so 45.50 is 45.5. It's always shown with one decimal place.
 - If every well stands in a district with its own share, and there's a plan, `--share max` finds 100.
 - The figures without shares are those of the plan that the command gives without `--share`. If that plan has a gap, a plan with shares may supply more than it, by up to that gap.
+- A cap is written without a point, as a request is, so 300.0 is bad input.
 - A cap below any protected minimum is bad input, even if the minimums also break a limit. The message names the well with the largest minimum, the first if there's a tie, since that minimum is the lowest cap that's accepted.
 - Sinking is shown rounded up to 0.001 mm, so it looks over a limit only if it is.
 - A well's effect on a cell is rounded down to a femtometer, which leaves out less than 0.001 mm for each billion cubic meters per day.

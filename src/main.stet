@@ -2,10 +2,12 @@ import cli
 import io
 import json
 import system
+import ./capping { CapTooLow }
 import ./compaction { Implausible }
 import ./flow { NoSupply }
 import ./input { BadLimit, BadScenario, BadShare }
 import ./printing
+import ./scenario { Amount }
 import ./study { NoPlan }
 
 // Finds the well allowances that supply the most water within each district's sinking limit.
@@ -15,11 +17,15 @@ data Options {
   // guarantee each well this percent of its request: max for the most that has a plan, or
   // CODE=PERCENT for one district's wells
   shares: List<Text>,
-  json: Bool,  // print JSON, with the settlement and water levels of every cell
+  cap: Amount?,  // count any larger request as this many m3/day
+  json: Bool,    // print JSON, with the settlement and water levels of every cell
 }
 
 Options is cli.Cli {
-  scenario as "SCENARIO", limits as "--limit CODE=MM", shares as "--share PERCENT"
+  scenario as "SCENARIO",
+  limits as "--limit CODE=MM",
+  shares as "--share PERCENT",
+  cap as "--cap AMOUNT"
 }
 
 const program: Literal = "pumping-limits"
@@ -38,19 +44,28 @@ fn answer(options: Options) -> Text {
   source = io.reader_or_stdin(options.scenario.path()).read_all()
   var scenario = input.read_scenario(source) catch e { fail BadScenario.of(e, source) }
   input.replace_limits(edit scenario.districts, options.limits)
-  report = study.run(scenario, input.read_sharing(scenario.districts, options.shares))
+  sharing = input.read_sharing(scenario.districts, options.shares)
+  report = match options.cap {
+    some(cap) => capping.run(scenario, cap, sharing)
+    none => study.run(scenario, sharing)
+  }
+
   if options.json { return json.encode(report) + "\n" }
   printing.report_text(scenario.basin.area, report)
 }
 
 fn main() -> u8 {
-  options = cli.read<Options>(program) catch e { return cli.report(e) }
+  options = cli.read<Options>(program, reject_repeats: true) catch e { return cli.report(e) }
   text = answer(options) catch e {
     return match e {
       io.Error(error) => complain(:bad_input, "{error}")
       BadScenario(bad) => complain(:bad_input, "{bad.place}: {bad.reason}")
       BadLimit(bad) => complain(:bad_input, "--limit {bad.setting}: {bad.reason}")
       BadShare(bad) => complain(:bad_input, "--share {bad.setting}: {bad.reason}")
+      CapTooLow(low) => complain(
+        :bad_input,
+        "--cap {low.cap}: can't be less than well {low.well}'s protected minimum of {low.minimum} m3/day",
+      )
       NoSupply(dry) => complain(
         :bad_input,
         "aquifer {dry.aquifer} at {dry.position} has no path to the sea or the water table",

@@ -412,6 +412,237 @@ test "--json has the shares' figures only with --share" with scenarios {
   })
 }
 
+test "--cap counts a larger request as the cap" with scenarios {
+  report = """
+    Supply: 650 of the 900 m3/day requested. No plan supplies more.
+    Cap: 300 m3/day, which takes 300 m3/day off the requests.
+
+    Allowances, in m3/day
+    Well  Minimum  Requested  Allowance  Level (m)  Constrained by
+    Port       50        300        300      -3.68  -
+    Mill      150        300        150      -5.20  Coast
+    Farm      200        300        200      -7.64  Coast
+
+    Eventual sinking, in mm
+    District    Limit    Worst  Where
+    Coast     100.000  100.000  row 1, column 3
+    Hills     160.000  140.000  row 1, column 5
+
+    Settlement map
+       1       5
+    1  ~ 3 5 6 7
+    Each digit's band starts at (mm)  0: 0  1: 20  2: 40  3: 60  4: 80  5: 100  6: 120  7: 140  8: 160  9: 180
+    ~ is sea, and . is outside the model.
+
+    """
+  with_tool(() => {
+    expect run_command("shared.json --cap 300") == CommandResult { stdout: report }
+  })
+}
+
+test "--cap works with --limit" with scenarios {
+  report = """
+    Supply: 625 of the 750 m3/day requested. No plan supplies more.
+    Cap: 250 m3/day, which takes 450 m3/day off the requests.
+
+    Allowances, in m3/day
+    Well  Minimum  Requested  Allowance  Level (m)  Constrained by
+    Port       50        250        250      -3.44  -
+    Mill      150        250        175      -5.29  Coast, Hills
+    Farm      200        250        200      -7.66  Coast, Hills
+
+    Eventual sinking, in mm
+    District    Limit    Worst  Where
+    Coast     100.000  100.000  row 1, column 3
+    Hills     140.000  140.000  row 1, column 5
+
+    Settlement map
+       1       5
+    1  ~ 3 5 6 7
+    Each digit's band starts at (mm)  0: 0  1: 20  2: 40  3: 60  4: 80  5: 100  6: 120  7: 140  8: 160  9: 180
+    ~ is sea, and . is outside the model.
+
+    """
+  with_tool(() => {
+    expect run_command("shared.json --cap 250 --limit H=140") == CommandResult { stdout: report }
+    expect run_command("shared.json --limit H=140 --cap 250") == CommandResult { stdout: report }
+  })
+}
+
+test "a well that gets all of its capped request isn't cut" with scenarios {
+  report = """
+    Supply: 1,098 of the 1,098 m3/day requested. No plan supplies more.
+    Cap: 399 m3/day, which takes 102 m3/day off the requests.
+
+    Allowances, in m3/day
+    Well  Minimum  Requested  Allowance  Level (m)  Constrained by
+    Port       50        300        300      -5.71  -
+    Mill      150        399        399     -10.32  -
+    Farm      200        399        399     -14.83  -
+
+    Eventual sinking, in mm
+    District    Limit    Worst  Where
+    Coast     300.000  189.600  row 1, column 3
+    Hills     400.000  269.400  row 1, column 5
+
+    Settlement map
+       1       5
+    1  ~ 3 6 7 8
+    Each digit's band starts at (mm)  0: 0  1: 30  2: 60  3: 90  4: 120  5: 150  6: 180  7: 210  8: 240  9: 270
+    ~ is sea, and . is outside the model.
+
+    """
+  with_tool(() => {
+    expect run_command("shared.json --limit C=300 --limit H=400 --cap 399")
+      == CommandResult { stdout: report }
+  })
+}
+
+test "a cap that takes nothing off still has its line" with scenarios {
+  report = """
+    Supply: 650 of the 1,200 m3/day requested. No plan supplies more.
+    Cap: 2,000 m3/day, which takes 0 m3/day off the requests.
+
+    Allowances, in m3/day
+    Well  Minimum  Requested  Allowance  Level (m)  Constrained by
+    Port       50        300        300      -3.68  -
+    Mill      150        400        150      -5.20  Coast
+    Farm      200        500        200      -7.64  Coast
+
+    Eventual sinking, in mm
+    District    Limit    Worst  Where
+    Coast     100.000  100.000  row 1, column 3
+    Hills     160.000  140.000  row 1, column 5
+
+    Settlement map
+       1       5
+    1  ~ 3 5 6 7
+    Each digit's band starts at (mm)  0: 0  1: 20  2: 40  3: 60  4: 80  5: 100  6: 120  7: 140  8: 160  9: 180
+    ~ is sea, and . is outside the model.
+
+    """
+  with_tool(() => {
+    expect run_command("shared.json --cap 2000") == CommandResult { stdout: report }
+  })
+}
+
+test "shares are of the capped requests" with scenarios {
+  report = """
+    Supply: 600 of the 900 m3/day requested. No plan with these shares supplies more.
+    Without shares: 650 m3/day.
+    Cap: 300 m3/day, which takes 300 m3/day off the requests.
+
+    Supply by district, in m3/day
+    District  Share (%)  Requested  Supply  Without shares
+    Coast          66.6        600     400             450
+    Hills          66.6        300     200             200
+
+    Allowances, in m3/day
+    Well  Minimum  Guaranteed  Requested  Allowance  Level (m)  Constrained by
+    Port       50         200        300        200      -3.21  Coast
+    Mill      150         200        300        200      -5.38  Coast
+    Farm      200         200        300        200      -7.68  Coast
+
+    Eventual sinking, in mm
+    District    Limit    Worst  Where
+    Coast     100.000  100.000  row 1, column 3
+    Hills     160.000  140.000  row 1, column 5
+
+    Settlement map
+       1       5
+    1  ~ 3 5 6 7
+    Each digit's band starts at (mm)  0: 0  1: 20  2: 40  3: 60  4: 80  5: 100  6: 120  7: 140  8: 160  9: 180
+    ~ is sea, and . is outside the model.
+
+    """
+  with_tool(() => {
+    expect run_command("shared.json --share max --cap 300") == CommandResult { stdout: report }
+    expect run_command("shared.json --cap 300 --share max") == CommandResult { stdout: report }
+  })
+}
+
+test "with a cap, refusals keep their form" with scenarios {
+  refusal = """
+    No plan: the guaranteed shares break these sinking limits, in mm
+    District    Limit    Worst  Where
+    Coast     100.000  120.000  row 1, column 3
+    Hills     160.000  168.000  row 1, column 5
+    Every well could have 66.6% of its request.
+
+    """
+  with_tool(() => {
+    expect run_command("shared.json --cap 300 --share 80" + each("", " --json"))
+      == CommandResult { exit_code: 1, stderr: refusal }
+    expect run_command("shared.json --cap 300 --limit C=60")
+      == run_command("shared.json --limit C=60")
+  })
+}
+
+test "a cap below a protected minimum is bad input, and one that equals it isn't" with scenarios {
+  with_tool(() => {
+    cap = each(0, 149, 199)
+    others = each("", " --json", " --share max", " --limit C=60")
+    expect run_command("shared.json --cap {cap}{others}")
+      == refused("--cap {cap}: can't be less than well Farm's protected minimum of 200 m3/day")
+    expect run_command("shared.json --cap 200").stdout.starts_with("Supply: 600 of the 600 ")
+  })
+}
+
+test "a cap can be from 0 to 1,000,000,000" with scenarios {
+  with_tool(() => {
+    var unprotected = copy strip
+    for minimum in [50, 100, 200] {
+      unprotected =
+        unprotected.replace("\"minimum_m3_per_day\": {minimum}", `"minimum_m3_per_day": 0`)
+    }
+
+    expect run_command("- --cap 0", input: unprotected).stdout.lines()[..2] == [
+      "Supply: 0 of the 0 m3/day requested. No plan supplies more.",
+      "Cap: 0 m3/day, which takes 1,200 m3/day off the requests.",
+    ]
+    expect run_command("strip.json --cap 1000000000").stdout.lines()[1]
+      == "Cap: 1,000,000,000 m3/day, which takes 0 m3/day off the requests."
+  })
+}
+
+test "a bad --cap is explained" with scenarios {
+  with_tool(() => {
+    for (settings, reason) in [
+      ("250.5", "has to be an integer"),
+      ("300.0", "has to be an integer"),
+      ("2,000", "has to be an integer"),
+      ("-1", "must be 0 to 1000000000"),
+      ("1000000001", "must be 0 to 1000000000"),
+      ("99999999999999999999", "is out of range"),
+      ("", "needs a value after it: AMOUNT"),
+      ("300 --cap 400", "was given twice"),
+      ("300 --json --cap=300", "was given twice"),
+    ] {
+      expect run_command("shared.json --cap {settings}") == refused("--cap {reason} (see --help)")
+    }
+  })
+}
+
+test "--json can be repeated, though --cap can't" with scenarios {
+  with_tool(() => {
+    expect run_command("strip.json --json --json") == run_command("strip.json --json")
+  })
+}
+
+test "--json has the cap's figures only with --cap" with scenarios {
+  with_tool(() => {
+    report = json.parse(run_command("shared.json --json --cap 250 --share 10").stdout)
+    expect report.at("cap_m3_per_day").int() == 250
+    expect report.at("removed_by_cap_m3_per_day").int() == 450
+    expect report.at("wells").item(2).at("requested_m3_per_day").int() == 250
+    expect report.at("districts").item(0).at("requested_m3_per_day").int() == 500
+
+    expect run_command("shared.json --cap 500 --json").stdout
+      .contains(`"cap_m3_per_day":500,"removed_by_cap_m3_per_day":0,`)
+    expect not run_command("shared.json --json").stdout.contains("cap")
+  })
+}
+
 test "damaged input doesn't crash or hang the program" (position: u16, new_byte: u8?) {
   var source = copy strip.bytes
   index = Int(position) % source.size

@@ -34,10 +34,18 @@ fn summary(report: Report) -> Text {
     "The best possible {plan} supplies at most {gap.with_commas()} more."
   }
 
-  first_line =
+  var text =
     "Supply: {supply.with_commas()} of the {requested.with_commas()} m3/day requested. {verdict}\n"
-  without_shares = report.supply_without_shares_m3_per_day else return first_line
-  first_line + "Without shares: {without_shares.with_commas()} m3/day.\n"
+  if report.supply_without_shares_m3_per_day is some(without_shares) {
+    text.add("Without shares: {without_shares.with_commas()} m3/day.\n")
+  }
+
+  if report.cap_m3_per_day is some(cap) and report.removed_by_cap_m3_per_day is some(removed) {
+    text.add("Cap: {cap.with_commas()} m3/day, ")
+    text.add("which takes {removed.with_commas()} m3/day off the requests.\n")
+  }
+
+  text
 }
 
 fn share_figure<T: Shown>(figure: T?) -> Text {
