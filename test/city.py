@@ -1,5 +1,5 @@
 #!/usr/bin/env python3
-"""Runs a scenario of Jakarta's size, with shares and without, and checks it against the physics, cell by cell."""
+"""Runs a scenario of Jakarta's size, with shares, a cap and neither, and checks it against the physics, cell by cell."""
 import json
 import math
 import os
@@ -68,8 +68,8 @@ def inflow(report, layer, row, column):
     return total
 
 
-def checked_report(*options):
-    finished = run(*options)
+def checked_report(*options, cap=None):
+    finished = run(*options) if cap is None else run(*options, "--cap", str(cap))
     assert finished.returncode == 0, finished.stderr
     report = json.loads(finished.stdout)
 
@@ -77,9 +77,10 @@ def checked_report(*options):
     pumped = {}
     for well, result in zip(wells, report["wells"]):
         allowance = result["allowance_m3_per_day"]
+        requested = well["requested_m3_per_day"] if cap is None else min(well["requested_m3_per_day"], cap)
         assert type(allowance) is int
-        assert well["minimum_m3_per_day"] <= allowance <= well["requested_m3_per_day"]
-        assert bool(result["constrained_by"]) == (allowance < well["requested_m3_per_day"])
+        assert well["minimum_m3_per_day"] <= allowance <= requested == result["requested_m3_per_day"]
+        assert bool(result["constrained_by"]) == (allowance < requested)
         place = (int(well["aquifer"]), well["row"] - 1, well["column"] - 1)
         pumped[place] = pumped.get(place, 0) + allowance
 
@@ -116,3 +117,8 @@ assert [district["supply_without_shares_m3_per_day"] for district in shared["dis
 
 refusal = run("--share", str((general_tenths + 1) / 10), "--share", "0=0.5")
 assert refusal.returncode == 1 and "the guaranteed shares break" in refusal.stderr
+
+capped = checked_report(cap=150)
+assert capped["removed_by_cap_m3_per_day"] == sum(max(well["requested_m3_per_day"] - 150, 0) for well in wells)
+assert capped["supply_m3_per_day"] <= plain["supply_bound_m3_per_day"]
+assert any(well["constrained_by"] for well in capped["wells"])
