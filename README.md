@@ -12,6 +12,7 @@ settlement map.
     tmp/main examples/jakarta.json                              # Jakarta's shape, with invented numbers
     tmp/main examples/jakarta.json --limit N=100 --limit W=150  # compare other limits, in mm
     tmp/main examples/jakarta.json --share max --share N=30     # share the cuts
+    tmp/main examples/jakarta.json --cap 3000                   # one ceiling for every well, in m3/day
     tmp/main examples/jakarta.json --json                       # with every cell's levels and settlement
 
 The first example's report begins:
@@ -60,6 +61,20 @@ If the minimums fit but the guarantees break a limit, the refusal gives the sink
 guarantees (for `max`, at a general share of 0). It ends with the share that every well could have,
 which is what `max` finds when no district has its own.
 
+## Capping every well
+
+`--cap AMOUNT` counts any larger request as that amount, a whole number of m3/day from 0 to
+1,000,000,000. It can be given once, with any of the other options. The capped request is then the
+well's request everywhere, including in shares and the figures without them. So a well that gets all
+of its capped request isn't cut. The report's opening lines end with one more:
+
+    Cap: 3,000 m3/day, which takes 19,000 m3/day off the requests.
+
+With `--json`, those figures are `cap_m3_per_day` and `removed_by_cap_m3_per_day`.
+
+A cap never lowers a protected minimum. One that's below any well's minimum is bad input, and the
+message gives the largest minimum, which is the lowest cap that the scenario can have.
+
 ## The scenario
 
 It's a JSON file like [examples/strip.json](examples/strip.json), or `-` for standard input.
@@ -92,10 +107,10 @@ With shares, the search runs twice, and runs of that size have taken up to twice
 
 ## What's proved, and what's tested
 
-The proofs start from a scenario and shares that have been read, and end at the report or the
-refusal, before it's printed. The main claims are on `run`, in [src/study.stet](src/study.stet).
-They don't show that the command finishes, or that it can't crash. Without shares, a well's
-guarantee is its protected minimum.
+The proofs start from a scenario, shares and a cap that have been read, and end at the report or the
+refusal, before it's printed. The main claims are on `run`, in [src/study.stet](src/study.stet) and
+[src/capping.stet](src/capping.stet). They don't show that the command finishes, or that it can't
+crash. Without shares, a well's guarantee is its protected minimum.
 
 It's proved that:
 - A report lists every well once, in order, with its own minimum and request, and a whole allowance
@@ -103,6 +118,11 @@ It's proved that:
 - With shares, the report has each well's guarantee, and no allowance is less. The general share is
   the one that was given, if it wasn't `max`.
 - The supply is the sum of the allowances, and the stated bound is at least the supply.
+- With a cap, no allowance is more than the cap or less than its well's protected minimum, and no
+  request is raised. The report has the cap, and the total that it takes off the requests.
+- A cap is refused exactly when it's below some well's minimum. Otherwise the rest of the report, or
+  the refusal, is that of the scenario with its larger requests cut to the cap. So the other proofs
+  here hold with a cap too, for the capped requests.
 
 The other proofs take as given the computed table of how far each land cell sinks for each cubic
 meter per day from each well. By that table, it's proved that:
@@ -130,8 +150,9 @@ These are only tested:
 - The figures for sinking and water levels in a report or a refusal, and each district's worst cell.
 - The figures in "Supply by district", and the supply without shares, which are compared with a run
   that has no shares.
-- Reading the scenario, `--limit` and `--share`, the map, the printed report and its JSON, and the
-  exit codes.
+- Which well is named when a cap is too low.
+- Reading the scenario, `--limit`, `--share` and `--cap`, the map, the printed report and its JSON,
+  and the exit codes.
 - That a scenario gets the same plan on one core as on several, and that a deep search takes little
   memory.
 - That 16 kinds of ground, at Jakarta's size, each take under four times as long as a typical
