@@ -110,34 +110,35 @@ With shares, the search runs twice, and runs of that size have taken up to twice
 The proofs start from a scenario, shares and a cap that have been read, and end at the report or the
 refusal, before it's printed. The main claims are on `run`, in [src/study.stet](src/study.stet) and
 [src/capping.stet](src/capping.stet). They don't show that the command finishes, or that it can't
-crash. Without shares, a well's guarantee is its protected minimum.
+crash. Without shares, a well's guarantee is its protected minimum. The bound is the supply, plus
+whatever more the report's first line says might be possible.
 
 It's proved that:
 - A report lists every well once, in order, with its own minimum and request, and a whole allowance
   from the one to the other.
 - With shares, the report has each well's guarantee, and no allowance is less. The general share is
   the one that was given, if it wasn't `max`.
-- The supply is the sum of the allowances, and the stated bound is at least the supply.
+- The supply is the sum of the allowances, and the bound is at least the supply.
 - With a cap, no allowance is more than the cap or less than its well's protected minimum, and no
   request is raised. The report has the cap, and the total that it takes off the requests.
 - A cap is refused exactly when it's below some well's minimum. Otherwise the rest of the report, or
   the refusal, is that of the scenario with its larger requests cut to the cap. So the other proofs
   here hold with a cap too, for the capped requests.
 
-The other proofs take as given the computed table of how far each land cell sinks for each cubic
-meter per day from each well. By that table, it's proved that:
+The other proofs rely on the command's table of how far each land cell sinks for each cubic meter
+per day from each well. That table is only tested, and so is refusing a scenario as bad input when
+the table can't be made. If the table is made and is right, it's proved that:
 - No land cell on the map sinks past the limit of the district that it's in.
-- Once the table has been made, there's a plan exactly when the guarantees break no limit. If they
-  do break one, so would any other allowances that meet them.
+- There's a plan exactly when the guarantees break no limit. If they do break one, so would any
+  other allowances that meet them.
 - A refusal blames the minimums exactly when they alone break a limit, and otherwise the guarantees.
   It names exactly the districts whose limits those break.
-- The share that `max` finds has a plan, and no larger one does. The same holds for the share that a
-  refusal says every well could have.
+- The share that `max` finds is the largest that has a plan, to a tenth of a percent. So is the
+  share that a refusal says every well could have, if no district had its own.
 - Each well has the names of exactly the districts that constrain it, and every well that's cut has
   at least one.
-- No allowances that are from the guarantees to the requests, and within the limits, supply more
-  than the stated bound, whatever the size of the scenario. So if the bound equals the supply, no
-  such plan supplies more.
+- No plan in whole cubic meters that keeps to the guarantees, the requests and the limits supplies
+  more than the bound. So if the bound equals the supply, the plan is the best possible.
 
 These are only tested:
 - The water levels, by the balance of water in every cell, and against De Glee's formula for a leaky
@@ -146,10 +147,10 @@ These are only tested:
 - That the bound is close to the supply. The proofs would allow a poor plan with a high bound. The
   search is compared with every plan for up to 5 wells, and with a best total that's known by
   construction for up to 60. With 4,500 wells in varied ground, the bound has to be within 0.05% of
-  the supply. Where most wells get a cubic meter or none, it can be over 10% above the supply.
+  the supply. Where most wells get a cubic meter or none, it can be over 25% above the supply.
 - The figures for sinking and water levels in a report or a refusal, and each district's worst cell.
 - The figures in "Supply by district", and the supply without shares, which are compared with a run
-  that has no shares.
+  that has no shares. That supply may be short of the best, and only that run shows its bound.
 - Which well is named when a cap is too low.
 - Reading the scenario, `--limit`, `--share` and `--cap`, the map, the printed report and its JSON,
   and the exit codes.
