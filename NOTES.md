@@ -7,7 +7,7 @@
 A well's guarantee is its share of its request, rounded up to a whole cubic meter, or its protected minimum if that's more. Without `--share`, it's the protected minimum. With `--cap`, a request over the cap counts as the cap, in all of these rules.
 
 1. No well is allowed more than it requested, or less than its guarantee.
-2. Under a plan, no spot in any district sinks past that district's limit.
+2. Under a plan, no cell sinks past its district's limit.
 3. There's a plan exactly when the guarantees break no limit. A refusal names every district whose limit the protected minimums alone break, or if there's none, every one whose limit the guarantees break.
 4. Every well appears once, with an allowance in whole cubic meters.
 5. No well is cut without a reason: one more cubic meter would break the limit of each district named beside it, and of no other, and at least one is named.

@@ -100,6 +100,12 @@ and the water table are held, and no water crosses the map's other edges. Each c
 specific storage, times its thickness, times the mean drawdown of its two sides. The model is linear
 and steady: it leaves out time, aquifers that run dry, and clay's memory of earlier loads.
 
+**Allowances depend on the cell size, so compare policies at one cell size.** A limit holds for each
+cell as a whole, and the ground near a well sinks more than its cell does. With each cell of the
+Jakarta example split into 9 × 9, and each well in the middle, the supply falls from 33,919 to
+26,117 m3/day. On that finer map the example's own plan breaks all five limits, and sinks South by
+410 mm against its limit of 250.
+
 On four cores, 120 × 120 cells with 3 aquifers and 4,500 wells take about 10 s and 0.7 GB, and
 200 × 200 cells with 5,000 wells take about a minute and 2.3 GB. It takes longer where
 thousands of cells end at their limit, as in uniform ground: up to 30 s for the first size.
