@@ -1,7 +1,7 @@
 # Notes
 
 ## Open questions about the spec
-- What should a cap below a well's protected minimum do? The ticket for `--cap` allows no well more than the cap, and the spec allows none less than its minimum, so no plan can keep both. For now that cap is refused as bad input, as a request that's edited to below its minimum is. So the Jakarta example takes no cap under 1,000. The other way would be to let those wells keep their minimums, over the cap.
+None.
 
 ## Rules that must always hold
 A well's guarantee is its share of its request, rounded up to a whole cubic meter, or its protected minimum if that's more. Without `--share`, it's the protected minimum. With `--cap`, a request over the cap counts as the cap, in all of these rules.
