@@ -643,6 +643,37 @@ test "--json has the cap's figures only with --cap" with scenarios {
   })
 }
 
+// The districts' names are given as JSON.
+fn renamed(coast: Str, hills: Str) -> Text {
+  shared_strip.replace(`"Coast"`, coast).replace(`"Hills"`, hills)
+}
+
+test "a name that could mislead is quoted under Constrained by, and nowhere else" with scenarios {
+  with_tool(() => {
+    dash = run_command("-", input: renamed(`"-"`, `"Hills"`)).stdout
+    expect dash.lines()[4..11] == [
+      `Port       50        300        300      -3.68  -`,
+      `Mill      150        400        150      -5.20  "-"`,
+      `Farm      200        500        200      -7.64  "-"`,
+      "",
+      `Eventual sinking, in mm`,
+      `District    Limit    Worst  Where`,
+      `-         100.000  100.000  row 1, column 3`,
+    ]
+
+    comma = run_command("- --limit H=140", input: renamed(`"Pluit, North"`, `"Hills"`)).stdout
+    expect comma.contains("-5.20  \"Pluit, North\", Hills\n")
+    expect comma.contains("\nPluit, North  100.000  100.000  row 1, column 3\n")
+
+    kota = renamed(`"Old \"Kota\""`, `"South-East"`)
+    quotes = run_command("- --limit H=140", input: kota).stdout
+    expect quotes.lines()[5].ends_with(`-5.20  "Old ""Kota""", South-East`)
+    expect quotes.lines()[10] == `Old "Kota"  100.000  100.000  row 1, column 3`
+    expect run_command("- --limit H=140 --json", input: kota).stdout
+      .contains(`"constrained_by":["Old \"Kota\"","South-East"]`)
+  })
+}
+
 test "damaged input doesn't crash or hang the program" (position: u16, new_byte: u8?) {
   var source = copy strip.bytes
   index = Int(position) % source.size
