@@ -1,22 +1,24 @@
+import random
 import ./samples { random_scenario, random_sharing }
 import ./scenario { Position }
 import ./shares { Sharing }
 import ./study { WellResult }
 
+fn mill(take constrained_by: List<Text>) -> WellResult {
+  WellResult {
+    name: "Mill",
+    minimum_m3_per_day: 0,
+    requested_m3_per_day: 9000,
+    allowance_m3_per_day: 5000,
+    water_level_m: 0.0,
+    constrained_by,
+  }
+}
+
 test "the summary says how much more might be possible, if anything is" {
   sample = random_scenario(0, 0)
   var report = study.run(sample)
-  report.wells = [
-    WellResult {
-      name: "Mill",
-      minimum_m3_per_day: 0,
-      requested_m3_per_day: 9000,
-      allowance_m3_per_day: 5000,
-      water_level_m: 0.0,
-      constrained_by: ["District A"],
-    },
-  ]
-
+  report.wells = [mill(["District A"])]
   report.supply_m3_per_day = 5000
   for (bound, verdict) in [
     (5000, "No plan supplies more."),
@@ -99,4 +101,44 @@ test "with shares, every well and district is printed with their figures too" (s
     districts = if well.constrained_by.is_empty() { "-" } else { well.constrained_by.join(", ") }
     "{well.name} {floors} {amounts} {well.water_level_m.to_fixed(2)} {districts}"
   })
+}
+
+const invisible = "\u{200D}"
+
+// Reads the column as a person would. A bare dash is no district, a comma outside quotes ends a
+// name, and two quotes inside a quoted name stand for one.
+fn read_names(column: Str) -> List<Text> {
+  if column.replace(invisible, "").trim() == "-" { return [] }
+
+  var names: List<Text> = [""]
+  parts = column.split('"').list()
+  for at, part in parts {
+    if at % 2 == 1 {
+      names[names.size - 1].add(if at > 1 and parts[at - 1] == "" { "\"{part}" } else { "{part}" })
+      continue
+    }
+
+    for count, piece in part.split(',').list() {
+      if count == 0 { names[names.size - 1].add(piece) } else { names.push(piece.trim_start()) }
+    }
+  }
+
+  names
+}
+
+test "whatever the districts are called, a reader can tell which constrain a well" (seed: u32) {
+  var rng = random.new(seed)
+  pieces = ["-", "-", ",", ", ", " ", "\"", "Kota", invisible]
+  names = List
+    .filled_by(rng.below(4), _ => {
+      name = List.filled_by(rng.between(1, 3), _ => pieces[rng.below(pieces.size)]).join("")
+      "{name.trim()}"
+    })
+    .filter(name => not name.replace(invisible, "").is_blank())
+
+  sample = random_scenario(0, 0)
+  var report = study.run(sample)
+  report.wells = [mill(names)]
+  row = report_text(sample.basin.area, report).lines()[4]
+  expect row.cut_text("0.00  ").1 is some(column) and read_names(column) == names
 }
