@@ -26,7 +26,10 @@ The first example's report begins:
     Farm      200        500        200      -7.64  Coast
 
 A district constrains a well if the well has less than it requested, and one more cubic meter per day
-would break that district's limit. The command first finds the best amounts with fractions allowed,
+would break that district's limit. In that column, a name is put in double quotes if it has a comma
+or a double quote, or looks like `-`, and each double quote inside it is doubled.
+
+The command first finds the best amounts with fractions allowed,
 however long that takes. Its search for the best whole amounts then stops after a fixed amount of
 work. If it hasn't finished by then, the first line says how much more might be possible.
 

@@ -4,6 +4,7 @@ import json { Node }
 import unicode
 import ./scenario {
   Aquifer, Area, Basin, Clay, Demand, District, Grid, Ground, Limit, Millimeters, Scenario, Well,
+  as_seen,
 }
 import ./shares { General, OwnShares, Percent, Sharing, Tenths }
 
@@ -35,17 +36,6 @@ pub fn BadScenario.of(error: json.Error, source: [u8]) -> BadScenario {
   }
 
   BadScenario { place, reason: "{error.reason}" }
-}
-
-// Leaves out what a reader can't tell apart: invisible characters, kinds and runs of spaces, and
-// how an accent was typed. Capitals count, since a map may need both "a" and "A" as codes.
-fn as_seen(name: Str) -> Text {
-  var visible = ""
-  for c in name.chars {
-    if not unicode.is_default_ignorable(c) { visible.push_char(c) }
-  }
-
-  unicode.words(unicode.nfc(visible)).join(" ")
 }
 
 fn refuse_repeats(list: Node, field: Str) {

@@ -1,6 +1,6 @@
 // The report as people read it.
 import unicode
-import ./scenario { Area }
+import ./scenario { Area, as_seen }
 import ./settlement_map
 import ./study { DistrictResult, NoPlan, Report }
 
@@ -79,7 +79,7 @@ fn allowances(report: Report) -> Text {
       "{well.requested_m3_per_day}",
       "{well.allowance_m3_per_day}",
       well.water_level_m.to_fixed(2),
-      if well.constrained_by.is_empty() { "-" } else { well.constrained_by.join(", ") },
+      list_names(well.constrained_by),
     ])
   }
 
@@ -94,6 +94,18 @@ fn allowances(report: Report) -> Text {
   }
 
   "Allowances, in m3/day\n" + unicode.format_table(rows, alignments)
+}
+
+const no_names = "-"
+
+fn list_names(names: [Text]) -> Text {
+  if names.is_empty() { no_names } else { names.map(name => quote_if_unclear(name)).join(", ") }
+}
+
+// Without quotes, such a name could be read as several names, as a quoted one, or as none.
+fn quote_if_unclear(name: Str) -> Text {
+  is_unclear = name.has(',') or name.has('"') or as_seen(name) == no_names
+  if is_unclear { `"` + name.replace(`"`, `""`) + `"` } else { name }
 }
 
 fn districts(results: [DistrictResult]) -> Text {

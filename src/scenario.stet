@@ -1,6 +1,7 @@
 // What the researchers provide: the ground, the districts and the wells. Lengths are in meters and
 // times in days, unless a name says otherwise.
 import json { Json }
+import unicode
 
 // Whole cubic meters per day. This bound and the next keep sinking within exact arithmetic.
 pub const max_amount = 1_000_000_000
@@ -32,6 +33,17 @@ pub data Aquifer { name: Text, transmissivity: Grid, coast_level: Grid, clay_abo
 pub data Basin { area: Area, cell_size: F64, water_table: Grid?, aquifers: List<Aquifer> }
 
 pub data Scenario { basin: Basin, districts: List<District>, wells: List<Well> }
+
+// Leaves out what a reader can't tell apart: invisible characters, kinds and runs of spaces, and
+// how an accent was typed. Capitals count, since a map may need both "a" and "A" as codes.
+pub fn as_seen(name: Str) -> Text {
+  var visible = ""
+  for c in name.chars {
+    if not unicode.is_default_ignorable(c) { visible.push_char(c) }
+  }
+
+  unicode.words(unicode.nfc(visible)).join(" ")
+}
 
 // A cell as people name it, counting from 1 at the top left.
 pub data Position { row: Int, column: Int }
