@@ -674,6 +674,56 @@ test "a name that could mislead is quoted under Constrained by, and nowhere else
   })
 }
 
+// The drawdown is 35 / (0.001 * 10 * 10) = 350 m for a cubic meter a day, which sinks the ground by
+// 0.001 * 35 * 350 / 2 = 6.125 m.
+const one_cell = `
+  {"cell_size_m": 10, "map": ["A"], "water_table_m": 0,
+   "districts": [{"code": "A", "name": "A", "limit_mm": 6125}],
+   "aquifers": [{"name": "a", "transmissivity_m2_per_day": 100, "coast_level_m": 0, "clay_above":
+     {"thickness_m": 35, "conductivity_m_per_day": 0.001, "specific_storage_per_m": 0.001}}],
+   "wells": [{"name": "w1", "row": 1, "column": 1, "aquifer": "a",
+     "requested_m3_per_day": 1, "minimum_m3_per_day": 1}]}
+  `
+
+test "a minimum or an allowance may sink the ground exactly to a large limit" with scenarios {
+  with_tool(() => {
+    protected = run_command("-", input: one_cell).stdout
+    expect protected.starts_with("Supply: 1 of the 1 m3/day requested. No plan supplies more.\n")
+    expect protected.contains("\nA         6125.000  6125.000  row 1, column 1\n")
+
+    asking_more = one_cell.replace(`1, "minimum_m3_per_day": 1`, `3, "minimum_m3_per_day": 0`)
+    cut = run_command("-", input: asking_more).stdout
+    expect cut.starts_with("Supply: 1 of the 3 m3/day requested. No plan supplies more.\n")
+    expect cut.contains("\nw1          0          3          1    -350.00  A\n")
+    expect cut.contains("\nA         6125.000  6125.000  row 1, column 1\n")
+
+    refusal = run_command("- --limit A=6124.999", input: one_cell)
+    expect refusal.exit_code == 1 and refusal.stdout == ""
+    expect refusal.stderr.contains("\nA         6124.999  6125.000  row 1, column 1\n")
+  })
+}
+
+test "guarantees may sink the ground exactly to a large limit" with scenarios {
+  two_cells = `
+    {"cell_size_m": 25, "map": ["A A"], "water_table_m": 0,
+     "districts": [{"code": "A", "name": "A", "limit_mm": 6400}],
+     "aquifers": [{"name": "a", "transmissivity_m2_per_day": 100, "coast_level_m": 0, "clay_above":
+       {"thickness_m": 40, "conductivity_m_per_day": 0.0002, "specific_storage_per_m": 0.001}}],
+     "wells": [
+       {"name": "w1", "row": 1, "column": 1, "aquifer": "a",
+        "requested_m3_per_day": 4, "minimum_m3_per_day": 0},
+       {"name": "w2", "row": 1, "column": 2, "aquifer": "a",
+        "requested_m3_per_day": 4, "minimum_m3_per_day": 0}]}
+    `
+  with_tool(() => {
+    report = run_command("- --share {each("max", "25")}", input: two_cells).stdout
+    expect report.starts_with("Supply: 2 of the 8 m3/day requested. No plan with these shares")
+    expect report.contains("\nA              25.0          8       2               2\n")
+    expect report.contains("\nw2          0           1          4          1    -320.00  A\n")
+    expect report.contains("\nA         6400.000  6400.000  row 1, column 1\n")
+  })
+}
+
 test "damaged input doesn't crash or hang the program" (position: u16, new_byte: u8?) {
   var source = copy strip.bytes
   index = Int(position) % source.size
