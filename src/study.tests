@@ -1,4 +1,6 @@
-import ./samples { best_total_by_trial, random_scenario, random_sharing }
+import random { Rng }
+import ./samples { best_total_by_trial, leaky_plain, random_scenario, random_sharing, well_at }
+import ./scenario { Demand, District, Millimeters, Well }
 import ./shares { OwnShares }
 
 // The slow way to find the sinking: solve the levels under these amounts, and squeeze each clay.
@@ -255,4 +257,48 @@ test "the samples have every kind of outcome with shares" {
 
   expect kinds.keys().sorted()
     == ["a percent costs supply", "a percent is refused", "max costs supply", "max is refused"]
+}
+
+// From 1 to `most`, with every order of magnitude as likely, and `most` itself often.
+fn any_magnitude(edit rng: Rng, most: Int) -> Int {
+  if rng.chance(0.25) { most } else { rng.between(1, min(most, Int(10).pow(rng.below(10)))) }
+}
+
+fn limit_of(micrometers: Int) -> Limit { Limit(Millimeters.units(micrometers)) }
+
+// Every cell has the same minimum in its lowest aquifer, so no water flows sideways, and the
+// sinking can be worked out by hand. The clay's storage is chosen to make that exactly the limit.
+fn exact_tie(seed: u32) -> Scenario {
+  var rng = random.new(seed)
+  var basin = leaky_plain(rng.between(1, 3), F64(rng.between(1, 1000)))
+  (cells, layers) = (basin.area.cells.size, rng.between(1, 3))
+  amount = any_magnitude(edit rng, scenario.max_amount / cells)
+  micrometers = any_magnitude(edit rng, 1000 * scenario.max_limit_mm)
+
+  loss_per_clay = F64(amount) * 10.0 / (0.005 * basin.cell_size * basin.cell_size)
+  storage = F64(micrometers) / 1e6 / (10.0 * loss_per_clay * F64(layers * layers) / 2.0)
+  if edit basin.aquifers[0].clay_above is some(clay) { clay.specific_storage.fill(storage) }
+  basin.aquifers = List.filled(layers, basin.aquifers[0])
+
+  demand = Demand { minimum: amount, requested: amount }
+  Scenario {
+    basin,
+    districts: [District { code: "A", name: "A", limit: limit_of(micrometers) }],
+    wells: List.filled_by(cells, cell => Well { ..well_at(cell, layers - 1), demand }),
+  }
+}
+
+test "at any scale, sinking may reach a limit, and not a micrometer more" (seed: u32) {
+  var tie = exact_tie(seed)
+  (micrometers, amount) = (tie.districts[0].limit.units, tie.wells[0].demand.requested)
+  millimeters = F64(micrometers) / 1000.0
+  expect run(tie).settlement_mm.all(row => row.all(cell => cell == millimeters))
+
+  var lower = copy tie
+  lower.districts[0].limit = limit_of(micrometers - 1)
+  expect run(lower) fails NoPlan(refusal) and refusal.districts[0].worst_sinking_mm == millimeters
+
+  for edit well in tie.wells { well.demand.minimum = 0 }
+  expect run(tie).wells.all(well => well.allowance_m3_per_day == amount)
+  expect run(tie, Sharing { general: :max }).general_share_percent == 100
 }
