@@ -4,7 +4,7 @@
 None.
 
 ## Rules that must always hold
-A well's guarantee is its share of its request, rounded up to a whole cubic meter, or its protected minimum if that's more. Without `--share`, it's the protected minimum. With `--cap`, a request over the cap counts as the cap, in all of these rules.
+A well's guarantee is its share of its request, rounded up to a whole cubic meter, or its protected minimum if that's more. Without `--share`, it's the protected minimum. With `--cap`, a request over the cap counts as the cap, in all of these rules. Sinking that's over a limit by no more than a trillionth of it counts as reaching it.
 
 1. No well is allowed more than it requested, or less than its guarantee.
 2. Under a plan, no cell sinks past its district's limit.
@@ -27,8 +27,7 @@ A well's guarantee is its share of its request, rounded up to a whole cubic mete
 - The figures without shares are those of the plan that the command gives without `--share`. If that plan has a gap, a plan with shares may supply more than it, by up to that gap.
 - A cap is written without a point, as a request is, so 300.0 is bad input.
 - A cap below any protected minimum is bad input, even if the minimums also break a limit. The message names the well with the largest minimum, the first if there's a tie, since that minimum is the lowest cap that's accepted.
-- Sinking is shown rounded up to 0.001 mm, so it looks over a limit only if it is.
-- A well's effect on a cell is rounded down to a femtometer, which leaves out less than 0.001 mm for each billion cubic meters per day.
+- Sinking is shown rounded up to 0.001 mm, after a trillionth of it is taken off, so it looks over a limit exactly when it breaks it.
 - The same scenario always gets the same plan, even where several supply as much.
 - With no plan, nothing is printed on standard output, even with `--json`.
 - The map has one digit for each land cell, in bands of a round size. Over 50 columns, it has no spaces.

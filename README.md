@@ -103,6 +103,11 @@ and the water table are held, and no water crosses the map's other edges. Each c
 specific storage, times its thickness, times the mean drawdown of its two sides. The model is linear
 and steady: it leaves out time, aquifers that run dry, and clay's memory of earlier loads.
 
+Sinking may reach a limit exactly. The arithmetic can't tell that from a hair over, so sinking that's
+over a limit by no more than a trillionth of the limit counts as reaching it. That's 0.000001 mm at
+the largest limit. Each well's effect on a cell is counted in whole femtometers, which leaves out
+less than 0.001 mm for each billion m3/day that's pumped.
+
 **Allowances depend on the cell size, so compare policies at one cell size.** A limit holds for each
 cell as a whole, and the ground near a well sinks more than its cell does. With each cell of the
 Jakarta example split into 9 × 9, and each well in the middle, the supply falls from 33,919 to
@@ -137,7 +142,8 @@ It's proved that:
 The other proofs rely on the command's table of how far each land cell sinks for each cubic meter
 per day from each well. That table is only tested, and so is refusing a scenario as bad input when
 the table can't be made. If the table is made and is right, it's proved that:
-- No land cell on the map sinks past the limit of the district that it's in.
+- No land cell on the map sinks past the limit of the district that it's in, by more than a
+  trillionth of that limit. Below, a limit is broken only by more than that.
 - There's a plan exactly when the guarantees break no limit. If they do break one, so would any
   other allowances that meet them.
 - A refusal blames the minimums exactly when they alone break a limit, and otherwise the guarantees.
@@ -153,6 +159,8 @@ These are only tested:
 - The water levels, by the balance of water in every cell, and against De Glee's formula for a leaky
   aquifer. Which ground has no path to water is compared with a flood fill.
 - The table of sinking, by hand and by solving the levels again with all the wells pumping.
+- That sinking which exactly reaches a limit is allowed, and breaks a limit 0.001 mm lower, for limits
+  of every size and up to a billion m3/day in all.
 - That the bound is close to the supply. The proofs would allow a poor plan with a high bound. The
   search is compared with every plan for up to 5 wells, and with a best total that's known by
   construction for up to 60. With 4,500 wells in varied ground, the bound has to be within 0.05% of

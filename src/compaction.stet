@@ -6,11 +6,35 @@
 import parallel
 import ./flow { Flow }
 import ./network { lane_count }
-import ./scenario { Basin, Well }
+import ./scenario { Basin, Limit, Well }
 
 // Sinking is counted in whole femtometers, so that limits can be enforced exactly.
 pub const femtometers_per_meter = 1_000_000_000_000_000
-pub type Femtometers = Int where 0 <= it <= 1000 * femtometers_per_meter
+const femtometers_per_micrometer = 1_000_000_000
+const kilometer = 1000 * femtometers_per_meter
+
+// The water levels are solved in floating point, which can't tell a tie from a hair over. So
+// sinking may exceed a limit by one part in this many, and still count as just reaching it.
+const hairs_per_limit = 1_000_000_000_000
+
+pub type Femtometers = Int where 0 <= it <= kilometer + kilometer / hairs_per_limit
+
+// The most sinking that doesn't break this limit.
+pub fn most_sinking(limit: Limit) -> Femtometers {
+  exact = limit.units * femtometers_per_micrometer
+  exact + exact / hairs_per_limit
+}
+
+// Rounds up to a micrometer, as limits are written, unless it's only a hair over one.
+pub fn to_micrometers(sinking: i128) -> i128 {
+  require sinking >= 0
+
+  // Sinking looks over a limit exactly when it breaks it.
+  claim every limit: Limit { (result > limit.units) == (sinking > most_sinking(limit)) }
+
+  (sinking - sinking / hairs_per_limit + femtometers_per_micrometer - 1)
+    / femtometers_per_micrometer
+}
 
 // One cubic meter per day from this well would sink the ground by more than a kilometer.
 pub data Implausible { well: Text }
@@ -56,8 +80,10 @@ pub fn sinking_rates(basin: Basin, flow: Flow, wells: [Well]) -> List<List<Femto
   rates
 }
 
-// Rounds down, so that pumping which exactly meets a limit isn't refused for a rounding error. That
-// leaves out less than a micrometer for each billion cubic meters per day.
+// Rounds down, which leaves out less than a micrometer for each billion cubic meters per day.
+// Adding a tenth of a hair first keeps a rounding error from taking a whole femtometer off a round
+// number.
 fn to_femtometers(meters: F64) -> Femtometers? {
-  Femtometers.of(try (meters * F64(femtometers_per_meter)).floor().to_int())
+  femtometers = meters * F64(femtometers_per_meter) * (1.0 + 0.1 / F64(hairs_per_limit))
+  Femtometers.of(try femtometers.floor().to_int())
 }

@@ -59,8 +59,6 @@ pub type Cause = minimums | shares(largest: Percent)
 // The limits of these districts are broken.
 pub data NoPlan { cause: Cause, districts: List<DistrictResult> }
 
-const femtometers_per_micrometer = 1_000_000_000
-
 pub fn run(scenario: Scenario, sharing: Sharing? = none) -> Report {
   claim if succeeds { lists_each_well(result.wells, scenario) }
   claim if succeeds {
@@ -82,7 +80,8 @@ pub fn run(scenario: Scenario, sharing: Sharing? = none) -> Report {
     if shares_asked(sharing, 0).have_plan(scenario, problem) { succeeds } else { fails NoPlan(_) }
   }
 
-  // The harm to rule out, in the map's own terms: no land sinks past its district's limit.
+  // The harm to rule out, in the map's own terms: no land sinks past its district's limit, by more
+  // than a trillionth of it.
   claim if succeeds {
     rates = compaction.sinking_rates(scenario.basin, Flow.new(scenario.basin), scenario.wells)
     every site, cell in scenario.basin.area.land_cells() {
@@ -90,6 +89,7 @@ pub fn run(scenario: Scenario, sharing: Sharing? = none) -> Report {
         and range_list(0, scenario.wells.size)
             .sum(well => rates[well][site] * result.wells[well].allowance_m3_per_day)
           <= scenario.districts[district].limit.units * 1_000_000_000
+            + scenario.districts[district].limit.units / 1000
     }
   }
 
@@ -229,14 +229,14 @@ fn problem_of(scenario: Scenario, flow: Flow) -> Problem {
 
   claim if succeeds {
     every site in result.sites {
-      site.limit == scenario.districts[site.district].limit.units * 1_000_000_000
+      site.limit == compaction.most_sinking(scenario.districts[site.district].limit)
     }
   }
 
   area = scenario.basin.area
   sites = area.land_cells().map(cell => {
     district = area.district_at(cell)
-    Site { district, limit: scenario.districts[district].limit.units * femtometers_per_micrometer }
+    Site { district, limit: compaction.most_sinking(scenario.districts[district].limit) }
   })
 
   Problem {
@@ -417,10 +417,7 @@ fn well_results(scenario: Scenario, plan: Plan, flow: Flow, levels: [F64]) -> Li
   })
 }
 
-// Rounds up to a micrometer, as limits are written. So sinking looks over a limit only if it is.
-fn to_millimeters(femtometers: i128) -> F64 {
-  F64((femtometers + femtometers_per_micrometer - 1) / femtometers_per_micrometer) / 1000.0
-}
+fn to_millimeters(femtometers: i128) -> F64 { F64(compaction.to_micrometers(femtometers)) / 1000.0 }
 
 fn district_results(scenario: Scenario, problem: Problem, sinking: [i128]) -> List<DistrictResult> {
   claim result.size == scenario.districts.size
