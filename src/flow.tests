@@ -1,7 +1,8 @@
 import math { tau }
-import random
+import random { Rng }
 import ./input
 import ./samples { are_neighbors, dry_cells, leaky_plain, random_basin, random_scenario, well_at }
+import ./scenario { Aquifer, Ground }
 
 fn strip(map: Str, transmissivity: Str) -> Basin {
   text = `
@@ -99,6 +100,70 @@ test "in every cell, the water that flows in is what's pumped out" (seed: u32) {
       pumped = here.sum(well => 100 * well.demand.requested)
       inflow = net_inflow(basin, cell, layer, (at, depth) => levels[flow.node(at, depth)])
       expect inflow.is_near(F64(pumped), 1e-7)
+    }
+  }
+}
+
+// Adds up to 20 cells of this ground on each side. A ring of outside cells keeps them unused.
+fn with_margins(edit rng: Rng, basin: Basin, ground: Ground) -> Basin {
+  ringed = padded(basin, :outside, [1; 4])
+  padded(ringed, ground, [rng.below(21), rng.below(21), rng.below(21), rng.below(21)])
+}
+
+fn padded(basin: Basin, ground: Ground, margins: [Int; 4]) -> Basin {
+  (area, unused) = (basin.area, F64.nan())
+  [top, bottom, left, right] = margins
+  Basin {
+    area: Area {
+      rows: top + area.rows + bottom,
+      columns: left + area.columns + right,
+      cells: pad(area.cells, area, margins, ground),
+    },
+    cell_size: basin.cell_size,
+    water_table: basin.water_table.map(levels => pad(levels, area, margins, unused)),
+    aquifers: basin.aquifers.map(aquifer => Aquifer {
+      name: aquifer.name,
+      transmissivity: pad(aquifer.transmissivity, area, margins, unused),
+      coast_level: pad(aquifer.coast_level, area, margins, unused),
+      clay_above: aquifer.clay_above.map(clay => Clay {
+        thickness: pad(clay.thickness, area, margins, unused),
+        conductivity: pad(clay.conductivity, area, margins, unused),
+        specific_storage: pad(clay.specific_storage, area, margins, unused),
+      }),
+    }),
+  }
+}
+
+fn pad<T: Copy>(values: [T], area: Area, margins: [Int; 4], filler: T) -> List<T> {
+  [top, bottom, left, right] = margins
+  columns = left + area.columns + right
+  var wider = List.filled((top + area.rows + bottom) * columns, filler)
+  for cell, value in values {
+    wider[(top + cell / area.columns) * columns + left + cell % area.columns] = value
+  }
+
+  wider
+}
+
+test "unused cells on any side don't change the network that's solved" (seed: u32) {
+  var rng = random.new(seed)
+  basin = random_scenario(seed, 0).basin
+  wider = with_margins(edit rng, basin, each(Ground.sea, Ground.outside))
+  expect Flow.new(wider).network == Flow.new(basin).network
+}
+
+// The time grows with how far apart the numbers of neighbors are.
+test "a strip of land is numbered across its width, even with an islet far away" (seed: u32) {
+  var rng = random.new(seed), land = leaky_plain(4, 100.0)
+  rows = each(2, 8)
+  land.area = Area { ..land.area, rows, columns: 16 / rows }
+  var basin = with_margins(edit rng, land, :sea)
+  basin.area.cells[0] = :land(0)
+
+  (area, numbering) = (basin.area, Numbering.new(basin))
+  for cell in area.land_cells() {
+    for neighbor in area.neighbors(cell).filter(at => area.cells[at] is :land(_)) {
+      expect numbering.node(neighbor, 0) - numbering.node(cell, 0) <= 2
     }
   }
 }
