@@ -94,7 +94,8 @@ It's a JSON file like [examples/strip.json](examples/strip.json), or `-` for sta
 
 Each level and each property of a layer is one number for the whole map, or a list of rows with a
 number for each cell. Cells where it isn't used may be `null`. Of the sea, only the cells that
-share a side with land are used, for their coast level and their transmissivity.
+share a side with land are used, for their coast level and their transmissivity. Other sea and
+outside cells cost little more than reading and printing them.
 
 ## The model
 

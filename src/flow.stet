@@ -8,13 +8,34 @@ pub data NoSupply { aquifer: Text, position: Position }
 // The aquifers of one cell have consecutive nodes.
 type Numbering { first_nodes: List<Size?>, cells: List<Size>, aquifer_count: Size }
 
-// Numbers the cells across the map's shorter side, which keeps neighbors' numbers close.
+// Numbers the land by rows or by columns, whichever keeps neighbors' numbers closer. The map's own
+// shape is no guide to that, since most of it may be sea.
 fn Numbering.new(basin: Basin) -> Numbering {
-  area = basin.area
-  var cells = area.land_cells(), first_nodes: List<Size?> = List.filled(area.cells.size, none)
-  if area.columns > area.rows { cells.sort_by(cell => cell % area.columns) }
+  (area, land) = (basin.area, basin.area.land_cells())
+  by_columns = Numbering.in_order(basin, land.sorted_by(cell => cell % area.columns))
+  by_rows = Numbering.in_order(basin, land)
+  if by_columns.band_size(area) < by_rows.band_size(area) { by_columns } else { by_rows }
+}
+
+fn Numbering.in_order(basin: Basin, take cells: List<Size>) -> Numbering {
+  var first_nodes: List<Size?> = List.filled(basin.area.cells.size, none)
   for rank, cell in cells { first_nodes[cell] = rank * basin.aquifers.size }
   Numbering { first_nodes, cells, aquifer_count: basin.aquifers.size }
+}
+
+// Solving the network takes time in proportion to this. Each node ends up linked to all those after
+// it, as far as the last neighbor of any node so far.
+fn Numbering.band_size(self, area: Area) -> Int {
+  var farthest = 0, size = 0
+  for cell in @cells {
+    for neighbor in area.neighbors(cell) {
+      if @first_nodes[neighbor] is some(node) { farthest = max(farthest, node) }
+    }
+
+    size += max(farthest - @node(cell, 0), 0)
+  }
+
+  size
 }
 
 fn Numbering.node(self, cell: Size, aquifer: Size) -> Size {

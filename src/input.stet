@@ -94,8 +94,9 @@ fn read_area(node: Node, districts: [District]) -> Area {
     area.rows += 1
   }
 
+  on_the_map = Set.of(area.land_cells().map(cell => area.district_at(cell)))
   for index in 0..districts.size {
-    if not area.cells.has(:land(index)) { fail node.error("has no cell of districts[{index}]") }
+    if not on_the_map.has(index) { fail node.error("has no cell of districts[{index}]") }
   }
 
   area
