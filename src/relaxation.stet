@@ -12,16 +12,25 @@ import ./tableau { Column, Tableau, Variable }
 pub type Relaxation { start: read Plan, tableau: Tableau, units: List<F64> }
 
 pub fn Relaxation.new(start: Plan) -> Relaxation {
-  var units = List.filled(start.headroom.size, 1.0), columns = List<Column>()
+  var columns = List<Column>()
   for well, amount in start.amounts {
     value = F64(amount)
     variable = Variable { id: well, low: value, high: value, value }
     columns.push(Column { variable, gain: 1.0 })
+  }
+
+  Relaxation { start, tableau: Tableau { columns }, units: site_units(start) }
+}
+
+// Returns each site's largest rate from a well that can be raised, or 1 if there's none.
+pub fn site_units(start: Plan) -> List<F64> {
+  var units = List.filled(start.headroom.size, 1.0)
+  for well, amount in start.amounts {
     if start.ceiling(well) == amount { continue }
     for site, rate in start.problem.rates[well] { units[site] = max(units[site], F64(rate)) }
   }
 
-  Relaxation { start, tableau: Tableau { columns }, units }
+  units
 }
 
 pub fn Relaxation.work(self) -> Int { @tableau.work }

@@ -1,0 +1,66 @@
+import ./allowances { Problem, Site }
+import ./bounds { Span }
+import ./samples { random_problem }
+import ./scenario { Demand }
+
+fn start_of(problem: Problem) -> Plan { Plan.at_minimums(problem) else panic("the minimums fit") }
+
+fn Estimate.bound(self) -> Int {
+  spans = List.filled_by(@start.amounts.size, well => Span {
+    low: @start.amounts[well],
+    high: @start.ceiling(well),
+  })
+
+  bounds.supply_bound(@start, spans, @prices())
+}
+
+test "two wells share two limits, and one that can't pump is left out" {
+  problem = Problem {
+    district_count: 1,
+    sites: [20, 20, 0].map(limit => Site { district: 0, limit }),
+    demands: [1, 0, 2].map(minimum => Demand { minimum, requested: 10 }),
+    rates: [[2, 1, 0], [1, 1, 1], [1, 2, 0]],
+  }
+
+  start = start_of(problem)
+  var estimate = Estimate.new(start)
+  for steps in [16, 32, 64, 128] { estimate.improve(steps) }
+  for well, best in [20.0 / 3.0, 0.0, 20.0 / 3.0] {
+    expect estimate.amounts()[well].is_near(best, 0.001)
+  }
+
+  expect estimate.bound() == 13
+}
+
+test "the amounts fit after any number of steps" (seed: u32, steps: u8) {
+  problem = random_problem(seed, 20, 20, each(5, scenario.max_amount / 1000))
+  start = start_of(problem)
+  var estimate = Estimate.new(start)
+  estimate.improve(steps / 8)
+  amounts = estimate.amounts()
+  for well, demand in problem.demands {
+    expect F64(demand.minimum) <= amounts[well] <= F64(demand.requested)
+  }
+
+  for at, site in problem.sites {
+    expect math.dot(amounts, problem.rates.map(rates => F64(rates[at]))) <= F64(site.limit)
+  }
+}
+
+// The wells stand in a ring, and their rates add up to 1,000. So the best plan gives each 100.
+test "with every site at its limit, the amounts and the bound come close to the best total" {
+  count = 50
+  problem = Problem {
+    district_count: 1,
+    sites: List.filled(count, Site { district: 0, limit: 100_000 }),
+    demands: List.filled_by(count, well => Demand { minimum: well, requested: 100 + 37 * well }),
+    rates: List.filled_by(count, well => List.filled_by(count, site => {
+      [100, 200, 400, 200, 100].get((site - well).floor_mod(count)) else 0
+    })),
+  }
+
+  start = start_of(problem)
+  var estimate = Estimate.new(start)
+  for steps in [16, 32, 64, 128] { estimate.improve(steps) }
+  expect estimate.amounts().sum() > 4995.0 and estimate.bound() < 5005
+}
