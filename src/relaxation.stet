@@ -46,15 +46,16 @@ pub fn Relaxation.amounts(self) -> List<F64> {
   amounts
 }
 
-// Finds the best amounts within these spans, starting from the last solution.
-pub fn Relaxation.solve(edit self, spans: [Span]) {
+// Finds the best amounts within these spans, starting from the last solution. If its work reaches
+// the limit it stops short, and another call can go on from there.
+pub fn Relaxation.solve(edit self, spans: [Span], work_limit: Int = Int.max_value()) {
   require spans.size == @well_count()
 
   @set_spans(spans)
 
   // This is far more than a solution takes. It only stops the simplex method from cycling.
   var pivots_left = 100 * (@well_count() + @units.size)
-  while @tableau.solve(edit pivots_left) {
+  while @tableau.solve(edit pivots_left, work_limit) {
     well_count = @well_count()
     @tableau.rows.retain(row => row.variable.id < well_count)
     broken = @broken_sites()

@@ -83,6 +83,9 @@ test "they do so with more rows than the tableau works on at once" (seed: u32) {
 
   start = Plan.at_minimums(problem) else panic("the minimums fit")
   var relaxation = Relaxation.new(start), spans = spans_to_ceilings(start)
+
+  // Stopping part of the way changes nothing.
+  relaxation.solve(spans, work_limit: each(0, rng.below(2_000_000)))
   relaxation.expect_best_within(spans)
   expect relaxation.tableau.rows.size > 32
 

@@ -4,7 +4,8 @@
 // Winning that back can take exponential time, so the search stops after a fixed amount of work,
 // and says what it couldn't rule out. It only proposes amounts, and Plan decides what's allowed.
 import ./allowances { Plan, ceiling_holds }
-import ./bounds { Span, is_within, supply_bound }
+import ./bounds { Price, Span, is_within, supply_bound }
+import ./estimate { Estimate }
 import ./relaxation { Relaxation }
 import ./scenario { Amount }
 
@@ -26,8 +27,12 @@ fn is_more_promising(a: Branch, b: Branch) -> Bool {
 // About a second of arithmetic. Counting steps and not time gives the same plan on every machine.
 pub const usual_budget = 2_000_000_000
 
+// A minute or two on four cores. It's enough for 5,000 sites to end at their limits.
+const usual_patience = 600_000_000_000
+
 // A branch that has been started is finished, so any positive budget solves the fractional problem.
-pub fn best_plan(start: Plan, budget: Int) -> Found {
+// But if that takes more work than `patience`, the search settles for a close estimate.
+pub fn best_plan(start: Plan, budget: Int, patience: Int = usual_patience) -> Found {
   claim result.plan.problem == start.problem
   claim start.can_grow_to(result.plan.amounts)
   claim result.plan.is_full()
@@ -55,7 +60,12 @@ pub fn best_plan(start: Plan, budget: Int) -> Found {
     branch_work += work_per_branch
     spans = branch.spans
     lowest = at_low_ends(start, spans) else continue
-    relaxation.solve(spans)
+    relaxation.solve(spans, patience)
+    if relaxation.work() >= patience {
+      if estimated_plan(start, relaxation.prices()) is some(found) { return found }
+      relaxation.solve(spans)
+    }
+
     upper_bound = min(branch.upper_bound, supply_bound(lowest, spans, relaxation.prices()))
     if upper_bound <= best.total() { continue }
 
@@ -73,6 +83,52 @@ pub fn best_plan(start: Plan, budget: Int) -> Found {
   }
 
   Found { plan: best, upper_bound }
+}
+
+// Returns none if the estimate doesn't come within 1% of a bound. The prices of an unfinished
+// relaxation often give a better bound than the estimate's own.
+fn estimated_plan(start: Plan, prices: [Price]) -> Found? {
+  claim if result is some(found) {
+    found.plan.problem == start.problem
+      and start.can_grow_to(found.plan.amounts)
+      and found.plan.is_full()
+  }
+
+  claim if result is some(found) {
+    every rival: List<Amount> {
+      if start.can_grow_to(rival) { rival.sum() <= found.upper_bound }
+    }
+  }
+
+  spans = every_plan(start).spans
+  var estimate = Estimate.new(start), upper_bound = supply_bound(start, spans, prices)
+  for steps in [16, 32, 64, 128] { estimate.improve(steps) }
+  for steps in [256, 512, 1024] {
+    invariant every rival: List<Amount> {
+      if start.can_grow_to(rival) { rival.sum() <= upper_bound }
+    }
+
+    estimate.improve(steps)
+    upper_bound = min(upper_bound, supply_bound(start, spans, estimate.prices()))
+    amounts = estimate.amounts()
+    if amounts.sum() >= 0.99 * F64(upper_bound) {
+      return Found { plan: rounded(start, dithered(amounts)), upper_bound }
+    }
+  }
+
+  none
+}
+
+const golden_ratio = 1.618033988749895
+
+// An estimate gives neighbors nearly the same fractions, and rounding a whole patch of them up
+// would use headroom that the other wells need. This changes the fractions so that the largest ones
+// are scattered, with each well's chance in proportion to the fraction that it had.
+fn dithered(amounts: [F64]) -> List<F64> {
+  List.filled_by(amounts.size, well => {
+    (fraction, threshold) = (amounts[well] % 1.0, 1.0 - F64(well) * golden_ratio % 1.0)
+    amounts[well].floor() + fraction / (fraction + threshold)
+  })
 }
 
 fn add_halves(edit open: Heap<Branch>, halves: [List<Span>], depth: Int, upper_bound: Int) {

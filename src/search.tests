@@ -72,6 +72,26 @@ test "the bound is the best total, when that's known by construction" (seed: u32
   expect total - site_count < found.plan.total() <= total
 }
 
+test "a search that runs out of patience doesn't understate what's possible" (seed: u32) {
+  problem = random_problem(seed, 5, 4, 5)
+  best = best_total_by_trial(problem) else panic("the minimums fit")
+  found = best_plan(start_of(problem), 1, patience: 0)
+  expect found.plan.total() <= best <= found.upper_bound
+}
+
+test "running out of patience loses at most 1%, besides the rounding" (seed: u32) {
+  problem = random_problem(seed, 12, 8, scenario.max_amount / 1000)
+  found = best_plan(start_of(problem), 1, patience: 0)
+  expect found.upper_bound - found.plan.total() <= found.upper_bound / 100 + problem.demands.size
+}
+
+test "equal fractions are rounded up in scattered wells, and whole amounts are left alone" {
+  amounts = dithered(List.filled(100, 8.25) + [3.0])
+  first_raised = List.filled_by(100, well => well).sorted_by(well => -amounts[well])[..25].sorted()
+  for at in 1..25 { expect 2 <= first_raised[at] - first_raised[at - 1] <= 8 }
+  expect amounts[..100].all(amount => 8.0 < amount < 9.0) and amounts[100] == 3.0
+}
+
 test "it finds a cubic meter that rounding loses" {
   problem = Problem {
     district_count: 1,

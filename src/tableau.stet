@@ -82,11 +82,11 @@ pub fn Tableau.move_columns(edit self, moves: [(Size, F64)]) {
 }
 
 // Pivots until every row is within its bounds, and returns true. Returns false if no column can
-// mend a row, or if `pivots_left` runs out.
-pub fn Tableau.solve(edit self, edit pivots_left: Int) -> Bool {
-  if @rows.size <= batch_size { return @mend_rows(edit pivots_left) }
+// mend a row, if `pivots_left` runs out, or if the work reaches its limit.
+pub fn Tableau.solve(edit self, edit pivots_left: Int, work_limit: Int = Int.max_value()) -> Bool {
+  while @work < work_limit {
+    if @rows.size <= batch_size { return @mend_rows(edit pivots_left) }
 
-  loop {
     @rows.sort_by(row => -row.urgency())
     set_aside = @rows.split_off(batch_size)
     (earlier_columns, earlier_pivots) = (@columns.map(column => column.variable), pivots_left)
@@ -99,6 +99,8 @@ pub fn Tableau.solve(edit self, edit pivots_left: Int) -> Bool {
     @take_back(set_aside, earlier_columns)
     if not is_mended { return false }
   }
+
+  false
 }
 
 // Takes back rows that were set aside while the columns had these variables. Each of those is now
