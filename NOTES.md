@@ -29,6 +29,7 @@ A well's guarantee is its share of its request, rounded up to a whole cubic mete
 - A cap below any protected minimum is bad input, even if the minimums also break a limit. The message names the well with the largest minimum, the first if there's a tie, since that minimum is the lowest cap that's accepted.
 - Sinking is shown rounded up to 0.001 mm, after a trillionth of it is taken off, so it looks over a limit exactly when it breaks it.
 - The same scenario always gets the same plan, even where several supply as much.
+- A plan from an estimate is within 1% of its bound before it's rounded to whole amounts. Where wells get only a few cubic meters each, rounding can take the gap past 2%, as it can after an exact solution.
 - With no plan, nothing is printed on standard output, even with `--json`.
 - The map has one digit for each land cell, in bands of a round size. Over 50 columns, it has no spaces.
 - Amounts go up to 1,000,000,000 m3/day, and limits up to 1,000,000 mm. Levels are within 1e15 m of zero. Other physical values are from 1e-15 to 1e15, and a transmissivity or specific storage may be 0.

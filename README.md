@@ -29,9 +29,11 @@ A district constrains a well if the well has less than it requested, and one mor
 would break that district's limit. In that column, a name is put in double quotes if it has a comma
 or a double quote, or looks like `-`, and each double quote inside it is doubled.
 
-The command first finds the best amounts with fractions allowed,
-however long that takes. Its search for the best whole amounts then stops after a fixed amount of
-work. If it hasn't finished by then, the first line says how much more might be possible.
+The command first finds the best amounts with fractions allowed. If that takes more than a fixed
+amount of work, it estimates them instead, and settles for the estimate if it's within 1% of the
+best. Otherwise it goes on to search for the best whole amounts, which also stops after a fixed
+amount of work. If it stops short in either way, the first line says how much more might be possible.
+Work is counted in steps, so the plan doesn't depend on the machine's speed.
 
 The exit code is 0 for a plan, 1 if the protected minimums or the guaranteed shares break a limit
 (the districts are named on standard error), 2 for bad input, and 3 if the output couldn't be
@@ -115,10 +117,16 @@ Jakarta example split into 9 × 9, and each well in the middle, the supply falls
 26,117 m3/day. On that finer map the example's own plan breaks all five limits, and sinks South by
 410 mm against its limit of 250.
 
-On four cores, 120 × 120 cells with 3 aquifers and 4,500 wells take about 10 s and 0.7 GB, and
-200 × 200 cells with 5,000 wells take about a minute and 2.3 GB. It takes longer where
-thousands of cells end at their limit, as in uniform ground: up to 30 s for the first size.
-With shares, the search runs twice, and runs of that size have taken up to twice as long.
+The time depends mostly on how many cells end at their limit, and in uniform ground thousands do.
+These times are for four cores. With shares the search runs twice, which can take twice as long.
+
+| Cells | Wells | Ground | Time |
+|---|---|---|---|
+| 120 × 120 | 4,500 | Varied, with 3 aquifers | About 10 s, in 0.7 GB |
+| 120 × 120 | 4,760, in every third cell | Uniform | Up to 2 minutes, under tight clay |
+| 120 × 120 | 14,280, in every cell | Varied | About 30 s |
+| 120 × 120 | 14,280, in every cell | Uniform | Up to 3 minutes, in about 3 GB |
+| 200 × 200 | 5,000 | Varied | About a minute, in 2.3 GB |
 
 ## What's proved, and what's tested
 
@@ -166,6 +174,7 @@ These are only tested:
   search is compared with every plan for up to 5 wells, and with a best total that's known by
   construction for up to 60. With 4,500 wells in varied ground, the bound has to be within 0.05% of
   the supply. Where most wells get a cubic meter or none, it can be over 25% above the supply.
+  Settling for an estimate is tested to lose at most 1%, besides a cubic meter for each well.
 - The figures for sinking and water levels in a report or a refusal, and each district's worst cell.
 - The figures in "Supply by district", and the supply without shares, which are compared with a run
   that has no shares. That supply may be short of the best, and only that run shows its bound.
@@ -177,6 +186,9 @@ These are only tested:
 - That 16 kinds of ground, at Jakarta's size, each take under four times as long as a typical
   one, and under three times as long with shares as without. That's in
   [slow/speed.py](slow/speed.py), which is run by hand.
+- That wells in every cell or every third cell of uniform ground take under three minutes, with a gap
+  within 2% of the supply. That's in [slow/many_wells.py](slow/many_wells.py), also run by hand.
+- That unused sea or outside cells change nothing that's solved, and cost little time.
 
 The drawn scenarios have 1 to 3 aquifers and 1 to 4 districts, with and without a water table, and
 with cells of no transmissivity or no storage. Nothing has been compared with field data.
