@@ -123,9 +123,9 @@ These times are for four cores. With shares the search runs twice, which can tak
 | Cells | Wells | Ground | Time |
 |---|---|---|---|
 | 120 × 120 | 4,500 | Varied, with 3 aquifers | About 10 s, in 0.7 GB |
-| 120 × 120 | 4,760, in every third cell | Uniform | Up to 2 minutes, under tight clay |
+| 120 × 120 | 4,760, in every third cell | Uniform | 30 s, or up to 3 minutes under tight clay |
 | 120 × 120 | 14,280, in every cell | Varied | About 30 s |
-| 120 × 120 | 14,280, in every cell | Uniform | Up to 3 minutes, in about 3 GB |
+| 120 × 120 | 14,280, in every cell | Uniform, or nearly | Up to 3 minutes, in 3.5 GB |
 | 200 × 200 | 5,000 | Varied | About a minute, in 2.3 GB |
 
 ## What's proved, and what's tested
