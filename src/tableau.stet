@@ -113,13 +113,17 @@ fn Tableau.take_back(edit self, take rows: List<Row>, earlier_columns: [Variable
     shifts[at] = variable.value - earlier_columns[at].value
   }
 
-  column_places: List<Size?> = @columns.map(column => places.get(column.variable.id))
+  // Few of the columns have moved, or have another variable now.
+  columns = List.filled_by(@columns.size, at => at)
+  moved = columns.filter(at => shifts[at] != 0.0)
+  changed = columns.filter(at => @columns[at].variable.id != earlier_columns[at].id)
+  changed_places: List<Size?> = changed.map(at => places.get(@columns[at].variable.id))
   row_places: List<Size?> = @rows.map(row => places.get(row.variable.id))
   rows.parallel_chunks(batch_size, (_, edit chunk) => {
     for edit row in chunk {
-      row.variable.value += math.dot(row.slopes, shifts)
+      row.variable.value += moved.sum(at => row.slopes[at] * shifts[at])
       factors = slopes_at(row, row_places)
-      row.slopes = slopes_at(row, column_places)
+      for at, slope in slopes_at(row, changed_places) { row.slopes[changed[at]] = slope }
       add_multiples(edit row.slopes, factors, @rows)
       row.length = length_of(row.slopes)
     }
