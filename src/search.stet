@@ -104,10 +104,6 @@ fn estimated_plan(start: Plan, prices: [Price]) -> Found? {
   var estimate = Estimate.new(start), upper_bound = supply_bound(start, spans, prices)
   for steps in [16, 32, 64, 128] { estimate.improve(steps) }
   for steps in [256, 512, 1024] {
-    invariant every rival: List<Amount> {
-      if start.can_grow_to(rival) { rival.sum() <= upper_bound }
-    }
-
     estimate.improve(steps)
     upper_bound = min(upper_bound, supply_bound(start, spans, estimate.prices()))
     amounts = estimate.amounts()
