@@ -26,14 +26,14 @@ The first example's report begins:
     Farm      200        500        200      -7.64  Coast
 
 A district constrains a well if the well has less than it requested, and one more cubic meter per day
-would break that district's limit. In that column, a name is put in double quotes if it has a comma
-or a double quote, or looks like `-`, and each double quote inside it is doubled.
+would break that district's limit. Under "Constrained by", a name is put in double quotes if it has
+a comma or a double quote, or looks like `-`, and each double quote inside it is doubled.
 
-The command first finds the best amounts with fractions allowed. If that takes more than a fixed
-amount of work, it estimates them instead, and settles for the estimate if it's within 1% of the
-best. Otherwise it goes on to search for the best whole amounts, which also stops after a fixed
-amount of work. If it stops short in either way, the first line says how much more might be possible.
-Work is counted in steps, so the plan doesn't depend on the machine's speed.
+The command first finds the best amounts with fractions allowed, and then searches for the best whole
+amounts, for a fixed amount of work. If the first part takes too much work, it rounds an estimate
+instead, so long as that's within 1% of the best. If it stops short in either way, the first line says
+how much more might be possible. Work is counted in steps, so the plan doesn't depend on the
+machine's speed.
 
 The exit code is 0 for a plan, 1 if the protected minimums or the guaranteed shares break a limit
 (the districts are named on standard error), 2 for bad input, and 3 if the output couldn't be
