@@ -15,6 +15,9 @@ const noise = 1e-9
 // This many rows fit in a core's cache, even with thousands of columns.
 const batch_size = 32
 
+// Two batches are combined this many columns at a time, so that both stay in cache at any width.
+const strip_width = 1024
+
 pub data Variable { id: Size, low: F64, high: F64, value: F64 }
 
 // `gain` is how much the objective grows for each unit of the variable.
@@ -41,10 +44,17 @@ pub fn Tableau.variables(self) -> List<Variable> {
   @columns.map(column => column.variable) + @rows.map(row => row.variable)
 }
 
-// Adds each row's slopes, times its factor.
-fn add_multiples(edit slopes: [F64], factors: [F64], rows: [Row]) {
-  for at, row in rows {
-    if factors[at] != 0.0 { add_scaled(edit slopes, factors[at], row.slopes) }
+// Adds each source's slopes to each target's, times `factors[target][source]`.
+simd fn add_multiples(edit targets: [Row], factors: [List<F64>], sources: [Row]) {
+  width = sources.first()?.slopes.size else return
+  for start in 0..width by strip_width {
+    end = min(start + strip_width, width)
+    for at, edit target in targets {
+      for source, factor in factors[at] {
+        if factor == 0.0 { continue }
+        add_scaled(edit target.slopes[start..end], factor, sources[source].slopes[start..end])
+      }
+    }
   }
 }
 
@@ -58,10 +68,8 @@ pub fn Tableau.add_rows(edit self, variables: [Variable], weight: fn(Size, Size)
     }
 
     for batch in @rows.chunks(batch_size) {
-      for edit row in chunk {
-        factors = batch.map(other => weight(row.variable.id, other.variable.id))
-        add_multiples(edit row.slopes, factors, batch)
-      }
+      factors = chunk.map(row => batch.map(other => weight(row.variable.id, other.variable.id)))
+      add_multiples(edit chunk, factors, batch)
     }
 
     for edit row in chunk { row.length = length_of(row.slopes) }
@@ -120,13 +128,14 @@ fn Tableau.take_back(edit self, take rows: List<Row>, earlier_columns: [Variable
   changed_places: List<Size?> = changed.map(at => places.get(@columns[at].variable.id))
   row_places: List<Size?> = @rows.map(row => places.get(row.variable.id))
   rows.parallel_chunks(batch_size, (_, edit chunk) => {
+    factors = chunk.map(row => slopes_at(row, row_places))
     for edit row in chunk {
       row.variable.value += moved.sum(at => row.slopes[at] * shifts[at])
-      factors = slopes_at(row, row_places)
       for at, slope in slopes_at(row, changed_places) { row.slopes[changed[at]] = slope }
-      add_multiples(edit row.slopes, factors, @rows)
-      row.length = length_of(row.slopes)
     }
+
+    add_multiples(edit chunk, factors, @rows)
+    for edit row in chunk { row.length = length_of(row.slopes) }
   })
 
   @work += @columns.size * rows.size * (1 + row_places.count(place => place is not none))
