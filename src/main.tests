@@ -6,40 +6,61 @@ import server/scenarios { CommandResult, run_command, start_command }
 // cell by 0.1 mm for each step from the coast to the well or to the cell, whichever is nearer.
 const strip: Str = embed "../examples/strip.json"
 
-// Mill's minimum is 150 here, so that it's more than some shares of its request.
-const shared_strip: Text = strip.replace(`"minimum_m3_per_day": 100`, `"minimum_m3_per_day": 150`)
+// The strip, with Mill's minimum raised from 100, so that it's more than some shares of its
+// request.
+const mill_minimum_150: Text =
+  strip.replace(`"minimum_m3_per_day": 100`, `"minimum_m3_per_day": 150`)
+
+const other_scenarios = embed "../test/scenarios/"
 
 fn with_tool(scene: fn()) {
-  files: List<(Str, [u8])> = [("strip.json", strip), ("shared.json", shared_strip)]
+  var files: List<(Str, [u8])> = [
+    ("strip.json", strip),
+    ("mill_minimum_150.json", mill_minimum_150),
+  ]
+  files.extend(other_scenarios)
   scenarios.run(main, autostart: false, files: files, scene)
 }
 
-const strip_report = """
-  Supply: 650 of the 1,200 m3/day requested. No plan supplies more.
+// Runs a command that has to give a plan, and returns what it prints.
+fn report_for(arguments: Str, input: [u8] = []) -> Text {
+  outcome = run_command(arguments, input)
+  expect outcome.exit_code == 0 and outcome.stderr == ""
+  outcome.stdout
+}
 
-  Allowances, in m3/day
-  Well  Minimum  Requested  Allowance  Level (m)  Constrained by
-  Port       50        300        300      -3.68  -
-  Mill      100        400        150      -5.20  Coast
-  Farm      200        500        200      -7.64  Coast
+// Returns the cells under this heading, in the first table that has it. Two spaces end a cell.
+fn column(report: Str, heading: Str) -> List<Text> {
+  for section in report.split_text("\n\n") {
+    rows = section.lines().map(line => cells_of(line))
+    at = rows.get(1)?.find_where(cell => cell == heading) else continue
+    return rows[2..].map(row => row[at])
+  }
 
-  Eventual sinking, in mm
-  District    Limit    Worst  Where
-  Coast     100.000  100.000  row 1, column 3
-  Hills     160.000  140.000  row 1, column 5
+  panic("a table has that heading")
+}
 
-  Settlement map
-     1       5
-  1  ~ 3 5 6 7
-  Each digit's band starts at (mm)  0: 0  1: 20  2: 40  3: 60  4: 80  5: 100  6: 120  7: 140  8: 160  9: 180
-  ~ is sea, and . is outside the model.
+fn cells_of(line: Str) -> List<Text> {
+  line.split_text("  ").map(cell => "{cell.trim()}").filter(cell => not cell.is_empty())
+}
 
-  """
+// Each file has a command's arguments on its first line, and then all that the command prints. The
+// other tests can therefore look at just the lines that they're about.
+const whole_reports = embed "../test/reports/"
+
+test "each report in test/reports is printed byte for byte" with scenarios {
+  (_, contents) = whole_reports[each(0..whole_reports.size)]
+  (arguments, some(report)) = contents.utf8_lossy().cut('\n') else panic("a report follows")
+  with_tool(() => {
+    expect run_command(arguments) == CommandResult { stdout: report }
+  })
+}
 
 test "a plan is printed, from a file or from standard input" with scenarios {
   with_tool(() => {
-    expect run_command("strip.json") == CommandResult { stdout: strip_report }
-    expect run_command("-", input: strip) == CommandResult { stdout: strip_report }
+    report = report_for("strip.json")
+    expect column(report, "Allowance") == ["300", "150", "200"]
+    expect report_for("-", input: strip) == report
   })
 }
 
@@ -64,8 +85,9 @@ test "minimums that break a limit by a micrometer get no plan" with scenarios {
 test "higher coastal water raises the levels, and changes no allowance" with scenarios {
   with_tool(() => {
     raised = strip.replace(`"coast_level_m": 0`, `"coast_level_m": 1`)
-    expect run_command("-", input: raised).stdout
-      == strip_report.replace("-3.68", "-2.68").replace("-5.20", "-4.20").replace("-7.64", "-6.64")
+    report = report_for("strip.json")
+    expect report_for("-", input: raised)
+      == report.replace("-3.68", "-2.68").replace("-5.20", "-4.20").replace("-7.64", "-6.64")
   })
 }
 
@@ -136,192 +158,51 @@ test "--json has the plan, and every cell's settlement and levels" with scenario
 }
 
 test "--share guarantees every well a percent of its request" with scenarios {
-  report = """
-    Supply: 595 of the 1,200 m3/day requested. No plan with these shares supplies more.
-    Without shares: 650 m3/day.
-
-    Supply by district, in m3/day
-    District  Share (%)  Requested  Supply  Without shares
-    Coast          45.0        700     370             450
-    Hills          45.0        500     225             200
-
-    Allowances, in m3/day
-    Well  Minimum  Guaranteed  Requested  Allowance  Level (m)  Constrained by
-    Port       50         135        300        190      -3.17  Coast
-    Mill      150         180        400        180      -5.36  Coast
-    Farm      200         225        500        225      -8.00  Coast
-
-    Eventual sinking, in mm
-    District    Limit    Worst  Where
-    Coast     100.000  100.000  row 1, column 3
-    Hills     160.000  145.000  row 1, column 5
-
-    Settlement map
-       1       5
-    1  ~ 2 5 6 7
-    Each digit's band starts at (mm)  0: 0  1: 20  2: 40  3: 60  4: 80  5: 100  6: 120  7: 140  8: 160  9: 180
-    ~ is sea, and . is outside the model.
-
-    """
   with_tool(() => {
-    expect run_command("shared.json --share 45") == CommandResult { stdout: report }
+    report = report_for("mill_minimum_150.json --share 45")
+    expect column(report, "Guaranteed") == ["135", "180", "225"]
+    expect column(report, "Allowance") == ["190", "180", "225"]
   })
 }
 
 test "--share max finds the largest share that has a plan" with scenarios {
-  report = """
-    Supply: 572 of the 1,200 m3/day requested. No plan with these shares supplies more.
-    Without shares: 650 m3/day.
-
-    Supply by district, in m3/day
-    District  Share (%)  Requested  Supply  Without shares
-    Coast          47.5        700     334             450
-    Hills          47.5        500     238             200
-
-    Allowances, in m3/day
-    Well  Minimum  Guaranteed  Requested  Allowance  Level (m)  Constrained by
-    Port       50         143        300        144      -2.96  Coast
-    Mill      150         190        400        190      -5.42  Coast
-    Farm      200         238        500        238      -8.18  Coast
-
-    Eventual sinking, in mm
-    District    Limit    Worst  Where
-    Coast     100.000  100.000  row 1, column 3
-    Hills     160.000  147.600  row 1, column 5
-
-    Settlement map
-       1       5
-    1  ~ 2 5 6 7
-    Each digit's band starts at (mm)  0: 0  1: 20  2: 40  3: 60  4: 80  5: 100  6: 120  7: 140  8: 160  9: 180
-    ~ is sea, and . is outside the model.
-
-    """
   with_tool(() => {
-    expect run_command("shared.json --share max") == CommandResult { stdout: report }
-    expect run_command("shared.json --share 47.5") == CommandResult { stdout: report }
+    report = report_for("mill_minimum_150.json --share max")
+    expect column(report, "Share (%)") == ["47.5", "47.5"]
+    expect report_for("mill_minimum_150.json --share 47.5") == report
   })
 }
 
 test "--share max leaves a district's own share as it's given" with scenarios {
-  report = """
-    Supply: 550 of the 1,200 m3/day requested. No plan with these shares supplies more.
-    Without shares: 650 m3/day.
-
-    Supply by district, in m3/day
-    District  Share (%)  Requested  Supply  Without shares
-    Coast          33.3        700     250             450
-    Hills          60.0        500     300             200
-
-    Allowances, in m3/day
-    Well  Minimum  Guaranteed  Requested  Allowance  Level (m)  Constrained by
-    Port       50         100        300        100      -2.79  Coast, Hills
-    Mill      150         150        400        150      -5.39  Coast, Hills
-    Farm      200         300        500        300      -8.98  Coast, Hills
-
-    Eventual sinking, in mm
-    District    Limit    Worst  Where
-    Coast     100.000  100.000  row 1, column 3
-    Hills     160.000  160.000  row 1, column 5
-
-    Settlement map
-       1       5
-    1  ~ 2 5 6 8
-    Each digit's band starts at (mm)  0: 0  1: 20  2: 40  3: 60  4: 80  5: 100  6: 120  7: 140  8: 160  9: 180
-    ~ is sea, and . is outside the model.
-
-    """
   with_tool(() => {
-    expect run_command("shared.json --share max --share H=60") == CommandResult { stdout: report }
-    expect run_command("shared.json --share H=60 --share max") == CommandResult { stdout: report }
+    report = report_for("mill_minimum_150.json --share max --share H=60")
+    expect column(report, "Share (%)") == ["33.3", "60.0"]
+    expect report_for("mill_minimum_150.json --share H=60 --share max") == report
   })
 }
 
 test "--share max is 100 if the limits allow every request" with scenarios {
-  report = """
-    Supply: 1,200 of the 1,200 m3/day requested. No plan with these shares supplies more.
-    Without shares: 1,200 m3/day.
-
-    Supply by district, in m3/day
-    District  Share (%)  Requested  Supply  Without shares
-    Coast         100.0        700     700             700
-    Hills         100.0        500     500             500
-
-    Allowances, in m3/day
-    Well  Minimum  Guaranteed  Requested  Allowance  Level (m)  Constrained by
-    Port       50         300        300        300      -6.21  -
-    Mill      150         400        400        400     -11.38  -
-    Farm      200         500        500        500     -17.18  -
-
-    Eventual sinking, in mm
-    District    Limit    Worst  Where
-    Coast     210.000  210.000  row 1, column 3
-    Hills     310.000  310.000  row 1, column 5
-
-    Settlement map
-       1       5
-    1  ~ 3 5 6 7
-    Each digit's band starts at (mm)  0: 0  1: 40  2: 80  3: 120  4: 160  5: 200  6: 240  7: 280  8: 320  9: 360
-    ~ is sea, and . is outside the model.
-
-    """
   with_tool(() => {
-    expect run_command("shared.json --share max --limit C=210 --limit H=310")
-      == CommandResult { stdout: report }
+    report = report_for("mill_minimum_150.json --share max --limit C=210 --limit H=310")
+    expect column(report, "Share (%)") == ["100.0", "100.0"]
   })
 }
 
 test "a district's own share may be lower, and one with no wells is listed" with scenarios {
-  source = shared_strip
-    .replace("~ C C H H", "~ C C P H")
-    .replace(
-      `"H", "name": "Hills", "limit_mm": 160}`,
-      `"P", "name": "Park", "limit_mm": 70}, COAST`,
-    )
-    .replace(`"C", "name": "Coast", "limit_mm": 100`, `"H", "name": "Hills", "limit_mm": 160`)
-    .replace("COAST", `{"code": "C", "name": "Coast", "limit_mm": 100}`)
-    .replace(`300, "minimum_m3_per_day": 50`, `900, "minimum_m3_per_day": 50`)
-    .replace(`400, "minimum_m3_per_day": 150`, `200, "minimum_m3_per_day": 150`)
-    .replace(`500, "minimum_m3_per_day": 200`, `100, "minimum_m3_per_day": 0`)
-  report = """
-    Supply: 440 of the 1,200 m3/day requested. No plan with these shares supplies more.
-    Without shares: 550 m3/day.
-
-    Supply by district, in m3/day
-    District  Share (%)  Requested  Supply  Without shares
-    Hills          55.0        100      55               0
-    Park           55.0          0       0               0
-    Coast          12.5       1100     385             550
-
-    Allowances, in m3/day
-    Well  Minimum  Guaranteed  Requested  Allowance  Level (m)  Constrained by
-    Port       50         113        900        235      -2.53  Park
-    Mill      150         150        200        150      -3.41  Park
-    Farm        0          55        100         55      -3.98  Park
-
-    Eventual sinking, in mm
-    District    Limit   Worst  Where
-    Hills     160.000  75.500  row 1, column 5
-    Park       70.000  70.000  row 1, column 4
-    Coast     100.000  64.500  row 1, column 3
-
-    Settlement map
-       1       5
-    1  ~ 5 8 8 9
-    Each digit's band starts at (mm)  0: 0  1: 8  2: 16  3: 24  4: 32  5: 40  6: 48  7: 56  8: 64  9: 72
-    ~ is sea, and . is outside the model.
-
-    """
   with_tool(() => {
-    expect run_command("- --share C=12.5 --share 55", input: source)
-      == CommandResult { stdout: report }
+    report = report_for("park_without_wells.json --share C=12.5 --share 55")
+    expect column(report, "District") == ["Hills", "Park", "Coast"]
+    expect column(report, "Share (%)") == ["55.0", "55.0", "12.5"]
+    expect column(report, "Supply") == ["55", "0", "385"]
   })
 }
 
 test "the general share is 0 unless it's given" with scenarios {
   with_tool(() => {
-    expect run_command("shared.json --share H=60").stdout.contains("\nCoast           0.0  ")
-    expect run_command("shared.json --share H=60")
-      == run_command("shared.json --share H=60 --share 0")
+    expect run_command("mill_minimum_150.json --share H=60").stdout
+      .contains("\nCoast           0.0  ")
+    expect run_command("mill_minimum_150.json --share H=60")
+      == run_command("mill_minimum_150.json --share H=60 --share 0")
   })
 }
 
@@ -343,18 +224,19 @@ test "shares that break a limit get no plan, but the share that every well could
 
     """
   with_tool(() => {
-    expect run_command("shared.json --share 47.6" + each("", " --json"))
+    expect run_command("mill_minimum_150.json --share 47.6" + each("", " --json"))
       == CommandResult { exit_code: 1, stderr: general }
-    expect run_command("shared.json --share H=100 --share max")
+    expect run_command("mill_minimum_150.json --share H=100 --share max")
       == CommandResult { exit_code: 1, stderr: own }
   })
 }
 
 test "minimums that break a limit are refused as they are without shares" with scenarios {
   with_tool(() => {
-    refusal = run_command("shared.json --limit C=60")
+    refusal = run_command("mill_minimum_150.json --limit C=60")
     expect refusal.exit_code == 1 and refusal.stderr.contains("minimums")
-    expect run_command("shared.json --share {each("90", "max", "H=0")} --limit C=60") == refusal
+    expect run_command("mill_minimum_150.json --share {each("90", "max", "H=0")} --limit C=60")
+      == refusal
   })
 }
 
@@ -384,15 +266,15 @@ test "a bad --share is explained" with scenarios {
 test "--share takes any code that a district can have" with scenarios {
   with_tool(() => {
     code = each("max", "a=b", "50")
-    source = shared_strip.replace("H H", "{code} {code}").replace(`"H"`, "\"{code}\"")
+    source = mill_minimum_150.replace("H H", "{code} {code}").replace(`"H"`, "\"{code}\"")
     expect run_command("- --share {code}=60 --share max", input: source)
-      == run_command("shared.json --share H=60 --share max")
+      == run_command("mill_minimum_150.json --share H=60 --share max")
   })
 }
 
 test "--json has the shares' figures only with --share" with scenarios {
   with_tool(() => {
-    report = json.parse(run_command("shared.json --json --share max --share H=60").stdout)
+    report = json.parse(run_command("mill_minimum_150.json --json --share max --share H=60").stdout)
     expect report.at("supply_m3_per_day").int() == 550
     expect report.at("general_share_percent").json() == "33.3"
     expect report.at("supply_without_shares_m3_per_day").int() == 650
@@ -405,7 +287,7 @@ test "--json has the shares' figures only with --share" with scenarios {
     expect hills.at("supply_m3_per_day").int() == 300
     expect hills.at("supply_without_shares_m3_per_day").int() == 200
 
-    plain = run_command("shared.json --json").stdout
+    plain = run_command("mill_minimum_150.json --json").stdout
     expect not plain.contains("share") and not plain.contains("guaranteed")
     expect json.parse(plain).at("districts").item(1).json()
       == `{"name":"Hills","limit_mm":160.000,"worst_sinking_mm":140,"worst_at":{"row":1,"column":5}}`
@@ -413,151 +295,43 @@ test "--json has the shares' figures only with --share" with scenarios {
 }
 
 test "--cap counts a larger request as the cap" with scenarios {
-  report = """
-    Supply: 650 of the 900 m3/day requested. No plan supplies more.
-    Cap: 300 m3/day, which takes 300 m3/day off the requests.
-
-    Allowances, in m3/day
-    Well  Minimum  Requested  Allowance  Level (m)  Constrained by
-    Port       50        300        300      -3.68  -
-    Mill      150        300        150      -5.20  Coast
-    Farm      200        300        200      -7.64  Coast
-
-    Eventual sinking, in mm
-    District    Limit    Worst  Where
-    Coast     100.000  100.000  row 1, column 3
-    Hills     160.000  140.000  row 1, column 5
-
-    Settlement map
-       1       5
-    1  ~ 3 5 6 7
-    Each digit's band starts at (mm)  0: 0  1: 20  2: 40  3: 60  4: 80  5: 100  6: 120  7: 140  8: 160  9: 180
-    ~ is sea, and . is outside the model.
-
-    """
   with_tool(() => {
-    expect run_command("shared.json --cap 300") == CommandResult { stdout: report }
+    report = report_for("mill_minimum_150.json --cap 300")
+    expect column(report, "Requested") == ["300", "300", "300"]
+    expect report.lines()[1] == "Cap: 300 m3/day, which takes 300 m3/day off the requests."
   })
 }
 
 test "--cap works with --limit" with scenarios {
-  report = """
-    Supply: 625 of the 750 m3/day requested. No plan supplies more.
-    Cap: 250 m3/day, which takes 450 m3/day off the requests.
-
-    Allowances, in m3/day
-    Well  Minimum  Requested  Allowance  Level (m)  Constrained by
-    Port       50        250        250      -3.44  -
-    Mill      150        250        175      -5.29  Coast, Hills
-    Farm      200        250        200      -7.66  Coast, Hills
-
-    Eventual sinking, in mm
-    District    Limit    Worst  Where
-    Coast     100.000  100.000  row 1, column 3
-    Hills     140.000  140.000  row 1, column 5
-
-    Settlement map
-       1       5
-    1  ~ 3 5 6 7
-    Each digit's band starts at (mm)  0: 0  1: 20  2: 40  3: 60  4: 80  5: 100  6: 120  7: 140  8: 160  9: 180
-    ~ is sea, and . is outside the model.
-
-    """
   with_tool(() => {
-    expect run_command("shared.json --cap 250 --limit H=140") == CommandResult { stdout: report }
-    expect run_command("shared.json --limit H=140 --cap 250") == CommandResult { stdout: report }
+    report = report_for("mill_minimum_150.json --cap 250 --limit H=140")
+    expect column(report, "Allowance") == ["250", "175", "200"]
+    expect column(report, "Constrained by") == ["-", "Coast, Hills", "Coast, Hills"]
+    expect report_for("mill_minimum_150.json --limit H=140 --cap 250") == report
   })
 }
 
 test "a well that gets all of its capped request isn't cut" with scenarios {
-  report = """
-    Supply: 1,098 of the 1,098 m3/day requested. No plan supplies more.
-    Cap: 399 m3/day, which takes 102 m3/day off the requests.
-
-    Allowances, in m3/day
-    Well  Minimum  Requested  Allowance  Level (m)  Constrained by
-    Port       50        300        300      -5.71  -
-    Mill      150        399        399     -10.32  -
-    Farm      200        399        399     -14.83  -
-
-    Eventual sinking, in mm
-    District    Limit    Worst  Where
-    Coast     300.000  189.600  row 1, column 3
-    Hills     400.000  269.400  row 1, column 5
-
-    Settlement map
-       1       5
-    1  ~ 3 6 7 8
-    Each digit's band starts at (mm)  0: 0  1: 30  2: 60  3: 90  4: 120  5: 150  6: 180  7: 210  8: 240  9: 270
-    ~ is sea, and . is outside the model.
-
-    """
   with_tool(() => {
-    expect run_command("shared.json --limit C=300 --limit H=400 --cap 399")
-      == CommandResult { stdout: report }
+    report = report_for("mill_minimum_150.json --limit C=300 --limit H=400 --cap 399")
+    expect column(report, "Allowance") == ["300", "399", "399"]
+    expect column(report, "Constrained by") == ["-", "-", "-"]
   })
 }
 
 test "a cap that takes nothing off still has its line" with scenarios {
-  report = """
-    Supply: 650 of the 1,200 m3/day requested. No plan supplies more.
-    Cap: 2,000 m3/day, which takes 0 m3/day off the requests.
-
-    Allowances, in m3/day
-    Well  Minimum  Requested  Allowance  Level (m)  Constrained by
-    Port       50        300        300      -3.68  -
-    Mill      150        400        150      -5.20  Coast
-    Farm      200        500        200      -7.64  Coast
-
-    Eventual sinking, in mm
-    District    Limit    Worst  Where
-    Coast     100.000  100.000  row 1, column 3
-    Hills     160.000  140.000  row 1, column 5
-
-    Settlement map
-       1       5
-    1  ~ 3 5 6 7
-    Each digit's band starts at (mm)  0: 0  1: 20  2: 40  3: 60  4: 80  5: 100  6: 120  7: 140  8: 160  9: 180
-    ~ is sea, and . is outside the model.
-
-    """
   with_tool(() => {
-    expect run_command("shared.json --cap 2000") == CommandResult { stdout: report }
+    expect report_for("mill_minimum_150.json --cap 2000").lines()[1]
+      == "Cap: 2,000 m3/day, which takes 0 m3/day off the requests."
   })
 }
 
 test "shares are of the capped requests" with scenarios {
-  report = """
-    Supply: 600 of the 900 m3/day requested. No plan with these shares supplies more.
-    Without shares: 650 m3/day.
-    Cap: 300 m3/day, which takes 300 m3/day off the requests.
-
-    Supply by district, in m3/day
-    District  Share (%)  Requested  Supply  Without shares
-    Coast          66.6        600     400             450
-    Hills          66.6        300     200             200
-
-    Allowances, in m3/day
-    Well  Minimum  Guaranteed  Requested  Allowance  Level (m)  Constrained by
-    Port       50         200        300        200      -3.21  Coast
-    Mill      150         200        300        200      -5.38  Coast
-    Farm      200         200        300        200      -7.68  Coast
-
-    Eventual sinking, in mm
-    District    Limit    Worst  Where
-    Coast     100.000  100.000  row 1, column 3
-    Hills     160.000  140.000  row 1, column 5
-
-    Settlement map
-       1       5
-    1  ~ 3 5 6 7
-    Each digit's band starts at (mm)  0: 0  1: 20  2: 40  3: 60  4: 80  5: 100  6: 120  7: 140  8: 160  9: 180
-    ~ is sea, and . is outside the model.
-
-    """
   with_tool(() => {
-    expect run_command("shared.json --share max --cap 300") == CommandResult { stdout: report }
-    expect run_command("shared.json --cap 300 --share max") == CommandResult { stdout: report }
+    report = report_for("mill_minimum_150.json --share max --cap 300")
+    expect column(report, "Share (%)") == ["66.6", "66.6"]
+    expect column(report, "Guaranteed") == ["200", "200", "200"]
+    expect report_for("mill_minimum_150.json --cap 300 --share max") == report
   })
 }
 
@@ -571,10 +345,10 @@ test "with a cap, refusals keep their form" with scenarios {
 
     """
   with_tool(() => {
-    expect run_command("shared.json --cap 300 --share 80" + each("", " --json"))
+    expect run_command("mill_minimum_150.json --cap 300 --share 80" + each("", " --json"))
       == CommandResult { exit_code: 1, stderr: refusal }
-    expect run_command("shared.json --cap 300 --limit C=60")
-      == run_command("shared.json --limit C=60")
+    expect run_command("mill_minimum_150.json --cap 300 --limit C=60")
+      == run_command("mill_minimum_150.json --limit C=60")
   })
 }
 
@@ -582,9 +356,10 @@ test "a cap below a protected minimum is bad input, and one that equals it isn't
   with_tool(() => {
     cap = each(0, 149, 199)
     others = each("", " --json", " --share max", " --limit C=60")
-    expect run_command("shared.json --cap {cap}{others}")
+    expect run_command("mill_minimum_150.json --cap {cap}{others}")
       == refused("--cap {cap}: can't be less than well Farm's protected minimum of 200 m3/day")
-    expect run_command("shared.json --cap 200").stdout.starts_with("Supply: 600 of the 600 ")
+    expect run_command("mill_minimum_150.json --cap 200").stdout
+      .starts_with("Supply: 600 of the 600 ")
   })
 }
 
@@ -618,7 +393,8 @@ test "a bad --cap is explained" with scenarios {
       ("300 --cap 400", "was given twice"),
       ("300 --json --cap=300", "was given twice"),
     ] {
-      expect run_command("shared.json --cap {settings}") == refused("--cap {reason} (see --help)")
+      expect run_command("mill_minimum_150.json --cap {settings}")
+        == refused("--cap {reason} (see --help)")
     }
   })
 }
@@ -631,21 +407,21 @@ test "--json can be repeated, though --cap can't" with scenarios {
 
 test "--json has the cap's figures only with --cap" with scenarios {
   with_tool(() => {
-    report = json.parse(run_command("shared.json --json --cap 250 --share 10").stdout)
+    report = json.parse(run_command("mill_minimum_150.json --json --cap 250 --share 10").stdout)
     expect report.at("cap_m3_per_day").int() == 250
     expect report.at("removed_by_cap_m3_per_day").int() == 450
     expect report.at("wells").item(2).at("requested_m3_per_day").int() == 250
     expect report.at("districts").item(0).at("requested_m3_per_day").int() == 500
 
-    expect run_command("shared.json --cap 500 --json").stdout
+    expect run_command("mill_minimum_150.json --cap 500 --json").stdout
       .contains(`"cap_m3_per_day":500,"removed_by_cap_m3_per_day":0,`)
-    expect not run_command("shared.json --json").stdout.contains("cap")
+    expect not run_command("mill_minimum_150.json --json").stdout.contains("cap")
   })
 }
 
 // The districts' names are given as JSON.
 fn renamed(coast: Str, hills: Str) -> Text {
-  shared_strip.replace(`"Coast"`, coast).replace(`"Hills"`, hills)
+  mill_minimum_150.replace(`"Coast"`, coast).replace(`"Hills"`, hills)
 }
 
 test "a name that could mislead is quoted under Constrained by, and nowhere else" with scenarios {
