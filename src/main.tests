@@ -62,7 +62,7 @@ test "bad input is explained" with scenarios {
     expect run_command("x") == refused(`"x": no such file or folder`)
     expect run_command("-", input: strip.replace(`"column": 5`, `"column": 6`))
       == refused(`wells[2].column: must be a whole number from 1 to 5`)
-    expect run_command("-", input: strip.replace("~ C C H H", ". C C H H"))
+    expect run_command("-", input: strip.replace("~ C C H H", each(". C C H H", "~ C C . H")))
       == refused("aquifer lower at row 1, column 5 has no path to the sea or the water table")
     expect run_command("-", input: strip.replace(`m2_per_day": 100`, `m2_per_day": 1e-9`))
       == refused("1 m3/day from well Port would sink the ground over a kilometer: check the units")

@@ -96,7 +96,7 @@ test "a cap below a protected minimum is bad input, and one that equals it isn't
   with_tool(() => {
     cap = each(0, 149, 199)
     others = each("", " --json", " --share max", " --limit C=60")
-    expect run_command("mill_minimum_150.json --cap {cap}{others}")
+    expect run_command("{each("strip.json", "mill_minimum_150.json")} --cap {cap}{others}")
       == refused("--cap {cap}: can't be less than well Farm's protected minimum of 200 m3/day")
     expect run_command("mill_minimum_150.json --cap 200").stdout
       .starts_with("Supply: 600 of the 600 ")

@@ -85,11 +85,24 @@ test "a bad --limit is explained" with scenarios {
     expect run_command("strip.json --limit C") == refused("--limit C: expected CODE=MM")
     expect run_command("strip.json --limit X=1")
       == refused("--limit X=1: no district has that code")
-    expect run_command("strip.json --limit C=1 --limit C=2")
-      == refused("--limit C=2: that district is given twice")
+    expect run_command("strip.json --limit C=90 --limit C=80")
+      == refused("--limit C=80: that district is given twice")
     for limit in ["", "-1", "0.0001", "1000001"] {
       expect run_command("strip.json --limit C={limit}")
         == refused("--limit C={limit}: expected 0 to 1000000 mm, with at most 3 decimal places")
     }
+  })
+}
+
+test "a refusal can give sinking that's more micrometers than an Int holds" with scenarios {
+  well = `
+    {"name": "NAME", "row": 1, "column": 1, "aquifer": "a",
+     "requested_m3_per_day": 1000000000, "minimum_m3_per_day": 1000000000},
+    `
+  wells = List.filled_by(20, at => well.replace("NAME", "huge {at}")).join("")
+  source = one_cell.replace(`"wells": [`, `"wells": [` + wells).replace(`size_m": 10`, `size_m": 1`)
+  with_tool(() => {
+    refusal = run_command("-", input: source)
+    expect refusal.exit_code == 1 and refusal.stderr.contains("  12250000000601478.000  row 1")
   })
 }
