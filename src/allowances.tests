@@ -1,3 +1,5 @@
+import ./samples { start_of }
+
 // Two districts with a site each. The first well mostly sinks the first, and the second the second.
 fn two_wells(first_limit: Femtometers, second_limit: Femtometers) -> Problem {
   Problem {
@@ -25,7 +27,7 @@ test "a plan may start above the minimums, if that's within the limits" {
 
 test "a well is raised only as far as its request and the limits allow" {
   problem = two_wells(34, 100)
-  var plan = Plan.at_minimums(problem) else panic("the minimums fit")
+  var plan = start_of(problem)
   plan.raise(0, 0)
   plan.raise(1, 4)
   expect plan.amounts == [2, 4]
@@ -37,7 +39,7 @@ test "a well is raised only as far as its request and the limits allow" {
 
 test "filling gives out what's left" {
   problem = two_wells(34, 20)
-  var plan = Plan.at_minimums(problem) else panic("the minimums fit")
+  var plan = start_of(problem)
   plan.fill()
   expect plan.amounts == [6, 4] and plan.total() == 10
 }
@@ -50,7 +52,7 @@ test "the largest amounts, rates and limits don't overflow" {
   expect Plan.at_minimums(problem) is none
 
   problem.demands[0].minimum = 0
-  var plan = Plan.at_minimums(problem) else panic("the minimums fit")
+  var plan = start_of(problem)
   plan.fill()
   expect plan.amounts == [1, 10]
 }
@@ -63,7 +65,7 @@ test "every district that the amounts break is named, and no other" {
 }
 
 fn constraints_when_full(problem: Problem) -> List<List<Bool>> {
-  var plan = Plan.at_minimums(problem) else panic("the minimums fit")
+  var plan = start_of(problem)
   plan.fill()
   [plan.constraints(0), plan.constraints(1)]
 }

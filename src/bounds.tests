@@ -1,4 +1,5 @@
 import ./allowances { Site }
+import ./samples { start_of }
 import ./scenario { Demand }
 
 // Two wells that may each have up to 10, and sink one site at these rates.
@@ -12,7 +13,7 @@ fn one_site(limit: Femtometers, first: Femtometers, second: Femtometers) -> Prob
 }
 
 fn bound_at(problem: Problem, price: F64) -> Int {
-  start = Plan.at_minimums(problem) else panic("the minimums fit")
+  start = start_of(problem)
   supply_bound(start, List.filled(2, Span { low: 1, high: 10 }), [Price.near(0, price)])
 }
 

@@ -1,17 +1,9 @@
 import ./allowances { Problem, Site }
-import ./bounds { Span }
-import ./samples { random_problem }
+import ./samples { random_problem, spans_to_ceilings, start_of }
 import ./scenario { Demand }
 
-fn start_of(problem: Problem) -> Plan { Plan.at_minimums(problem) else panic("the minimums fit") }
-
 fn Estimate.bound(self) -> Int {
-  spans = List.filled_by(@start.amounts.size, well => Span {
-    low: @start.amounts[well],
-    high: @start.ceiling(well),
-  })
-
-  bounds.supply_bound(@start, spans, @prices())
+  bounds.supply_bound(@start, spans_to_ceilings(@start), @prices())
 }
 
 test "two wells share two limits, and one that can't pump is left out" {

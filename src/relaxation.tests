@@ -2,7 +2,7 @@ import math
 import random
 import ./allowances { Problem, Site }
 import ./compaction { Femtometers }
-import ./samples { best_total_by_trial, random_problem }
+import ./samples { best_total_by_trial, random_problem, spans_to_ceilings, start_of }
 import ./scenario { Demand }
 
 fn whole_spans(problem: Problem) -> List<Span> {
@@ -22,7 +22,7 @@ test "two wells share two limits, and then follow a narrower span" {
     rates: [[2, 1], [1, 2]],
   }
 
-  start = Plan.at_minimums(problem) else panic("the minimums fit")
+  start = start_of(problem)
   var relaxation = Relaxation.new(start)
   expect relaxation.bound_within(whole_spans(problem)) == 13
   expect relaxation.amounts().all(amount => amount.is_near(20.0 / 3.0, 1e-12))
@@ -33,17 +33,10 @@ test "two wells share two limits, and then follow a narrower span" {
 
 test "no plan exceeds the bound" (seed: u32) {
   problem = random_problem(seed, 4, 4, 5)
-  start = Plan.at_minimums(problem) else panic("the minimums fit")
+  start = start_of(problem)
   var relaxation = Relaxation.new(start)
   best = best_total_by_trial(problem) else panic("the minimums fit")
   expect relaxation.bound_within(whole_spans(problem)) >= best
-}
-
-fn spans_to_ceilings(start: Plan) -> List<Span> {
-  List.filled_by(start.amounts.size, well => Span {
-    low: start.amounts[well],
-    high: start.ceiling(well),
-  })
 }
 
 // Amounts that fit and reach the bound are the best there are.
@@ -63,7 +56,7 @@ fn Relaxation.expect_best_within(edit self, spans: [Span]) {
 
 test "the amounts fit, and reach the bound" (seed: u32) {
   problem = random_problem(seed, 40, 60, 5000)
-  start = Plan.at_minimums(problem) else panic("the minimums fit")
+  start = start_of(problem)
   var relaxation = Relaxation.new(start)
   relaxation.expect_best_within(spans_to_ceilings(start))
 }
@@ -81,7 +74,7 @@ test "they do so with more rows than the tableau works on at once" (seed: u32) {
     })),
   }
 
-  start = Plan.at_minimums(problem) else panic("the minimums fit")
+  start = start_of(problem)
   var relaxation = Relaxation.new(start), spans = spans_to_ceilings(start)
 
   // Stopping part of the way changes nothing.

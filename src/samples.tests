@@ -1,6 +1,7 @@
-// Scenarios that several modules' tests use.
+// Scenarios, problems and slow models that several modules' tests use.
 import random { Rng }
-import ./allowances { Problem, Site }
+import ./allowances { Plan, Problem, Site }
+import ./bounds { Span }
 import ./compaction { Femtometers }
 import ./scenario {
   Aquifer, Area, Basin, Clay, Demand, District, Grid, Ground, Limit, Scenario, Well,
@@ -179,6 +180,17 @@ pub fn random_problem(seed: u32, max_wells: Size, max_sites: Size, max_extra: Si
   })
 
   Problem { district_count: 2, sites, demands, rates }
+}
+
+pub fn start_of(problem: Problem) -> Plan {
+  Plan.at_minimums(problem) else panic("the minimums fit")
+}
+
+pub fn spans_to_ceilings(start: Plan) -> List<Span> {
+  List.filled_by(start.amounts.size, well => Span {
+    low: start.amounts[well],
+    high: start.ceiling(well),
+  })
 }
 
 // Tries every plan, and returns the largest total of those within the limits.

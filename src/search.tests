@@ -2,10 +2,8 @@ import random
 import tasks
 import ./compaction { Femtometers }
 import ./allowances { Problem, Site }
-import ./samples { best_total_by_trial, random_problem }
+import ./samples { best_total_by_trial, random_problem, start_of }
 import ./scenario { Demand }
-
-fn start_of(problem: Problem) -> Plan { Plan.at_minimums(problem) else panic("the minimums fit") }
 
 test "it finds the best total, and knows that it has" (seed: u32) {
   problem = random_problem(seed, 5, 4, 5)
