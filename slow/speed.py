@@ -5,13 +5,14 @@ Times are compared with a typical scenario's on the same machine, so run this wh
 
     stet build && PROGRAM=tmp/main slow/speed.py
 """
-import json
-import math
-import os
 import random
 import subprocess
 import sys
 import time
+from pathlib import Path
+
+sys.path.insert(0, str(Path(__file__).resolve().parent.parent / "test"))
+import harness
 
 SIDE, WELLS = 120, 4500
 MAX_TIMES_TYPICAL = 4
@@ -20,38 +21,25 @@ MAX_TIMES_WITHOUT_SHARES = 3
 
 def scenario(layers=3, spread=0.3, most_requested=200, cell_size=250, transmissivity=200, conductivity=2e-4):
     rng = random.Random(1)
-
-    def grid(typical):
-        return [[typical * math.exp(rng.gauss(0, spread)) for _ in range(SIDE)] for _ in range(SIDE)]
-
-    return json.dumps({
-        "cell_size_m": cell_size,
-        "map": [" ".join("~" * SIDE)] + [" ".join("A" * SIDE)] * (SIDE - 1),
-        "districts": [{"code": "A", "name": "A", "limit_mm": 300}],
-        "water_table_m": 0,
-        "aquifers": [
-            {"name": str(layer), "transmissivity_m2_per_day": grid(transmissivity), "coast_level_m": 0,
-             "clay_above": {"thickness_m": grid(30), "conductivity_m_per_day": conductivity,
-                            "specific_storage_per_m": 1e-3}}
-            for layer in range(layers)
-        ],
-        "wells": [
-            {"name": f"well {number}", "row": rng.randint(2, SIDE), "column": rng.randint(1, SIDE),
-             "aquifer": str(rng.randrange(layers)), "requested_m3_per_day": rng.randint(2, most_requested),
-             "minimum_m3_per_day": 0}
-            for number in range(WELLS)
-        ],
-    })
+    aquifers = [
+        harness.aquifer(layer, conductivity, transmissivity=harness.varied_grid(rng, SIDE, transmissivity, spread),
+                        thickness=harness.varied_grid(rng, SIDE, 30, spread))
+        for layer in range(layers)
+    ]
+    wells = [
+        harness.well(number, row=rng.randint(2, SIDE), column=rng.randint(1, SIDE), aquifer=rng.randrange(layers),
+                     requested=rng.randint(2, most_requested))
+        for number in range(WELLS)
+    ]
+    return harness.scenario(harness.plain_map(SIDE, SIDE - 1, sea_rows=1), aquifers, wells, cell_size)
 
 
 def timed_run(source, *options, timeout=None):
     start = time.monotonic()
-    run = subprocess.run([os.environ["PROGRAM"], "--json", *options, "-"], input=source, text=True,
-                         stdout=subprocess.PIPE, check=True, timeout=timeout)
+    report = harness.report_for(source, *options, timeout=timeout)
     seconds = time.monotonic() - start
 
     # Giving up early would be quick too. Rounding loses less than a cubic meter for each well that's cut.
-    report = json.loads(run.stdout)
     cut = sum(bool(well["constrained_by"]) for well in report["wells"])
     assert report["supply_bound_m3_per_day"] - report["supply_m3_per_day"] <= cut
     return seconds, report

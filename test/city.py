@@ -1,54 +1,36 @@
 #!/usr/bin/env python3
 """Runs a scenario of Jakarta's size, with shares, a cap and neither, and checks it against the physics, cell by cell."""
-import json
 import math
-import os
 import random
-import subprocess
+
+import harness
 
 SIDE, LAYERS, WELLS, CELL_SIZE = 120, 3, 4500, 250
-CONDUCTIVITY, STORAGE = 2e-4, 1e-3
+CONDUCTIVITY = 2e-4
 rng = random.Random(1)
-
-
-def grid(typical):
-    return [[typical * math.exp(rng.gauss(0, 0.3)) for _ in range(SIDE)] for _ in range(SIDE)]
 
 
 def district_at(row, column):
     return row * 6 // SIDE * 7 + column * 7 // SIDE
 
 
-transmissivity = [grid(200) for _ in range(LAYERS)]
-thickness = [grid(30) for _ in range(LAYERS)]
+transmissivity = [harness.varied_grid(rng, SIDE, 200, spread=0.3) for _ in range(LAYERS)]
+thickness = [harness.varied_grid(rng, SIDE, 30, spread=0.3) for _ in range(LAYERS)]
 limits = [rng.randint(300, 400) for _ in range(42)]
 wells = [
-    {"name": f"well {number}", "row": rng.randint(2, SIDE), "column": rng.randint(1, SIDE),
-     "aquifer": str(rng.randrange(LAYERS)), "requested_m3_per_day": rng.randint(2, 200),
-     "minimum_m3_per_day": rng.randint(0, 2)}
+    harness.well(number, row=rng.randint(2, SIDE), column=rng.randint(1, SIDE), aquifer=rng.randrange(LAYERS),
+                 requested=rng.randint(2, 200), minimum=rng.randint(0, 2))
     for number in range(WELLS)
 ]
 
 # The first row is sea. Every held level is 0, so a drawdown is just the negative of a level.
-scenario = {
-    "cell_size_m": CELL_SIZE,
-    "map": [" ".join(str(district_at(row, column)) if row else "~" for column in range(SIDE))
-            for row in range(SIDE)],
-    "districts": [{"code": str(n), "name": f"district {n}", "limit_mm": mm} for n, mm in enumerate(limits)],
-    "water_table_m": 0,
-    "aquifers": [
-        {"name": str(layer), "transmissivity_m2_per_day": transmissivity[layer], "coast_level_m": 0,
-         "clay_above": {"thickness_m": thickness[layer], "conductivity_m_per_day": CONDUCTIVITY,
-                        "specific_storage_per_m": STORAGE}}
-        for layer in range(LAYERS)
-    ],
-    "wells": wells,
-}
-
-
-def run(*options):
-    return subprocess.run([os.environ["PROGRAM"], "--json", *options, "-"], input=json.dumps(scenario),
-                          text=True, capture_output=True)
+source = harness.scenario(
+    [[str(district_at(row, column)) if row else "~" for column in range(SIDE)] for row in range(SIDE)],
+    [harness.aquifer(layer, CONDUCTIVITY, transmissivity[layer], thickness[layer]) for layer in range(LAYERS)],
+    wells,
+    cell_size=CELL_SIZE,
+    limits={str(district): limit for district, limit in enumerate(limits)},
+)
 
 
 def level(report, layer, row, column):
@@ -69,9 +51,7 @@ def inflow(report, layer, row, column):
 
 
 def checked_report(*options, cap=None):
-    finished = run(*options) if cap is None else run(*options, "--cap", str(cap))
-    assert finished.returncode == 0, finished.stderr
-    report = json.loads(finished.stdout)
+    report = harness.report_for(source, *options, *([] if cap is None else ["--cap", str(cap)]))
 
     assert [well["name"] for well in report["wells"]] == [well["name"] for well in wells]
     pumped = {}
@@ -94,7 +74,7 @@ def checked_report(*options, cap=None):
             for layer in range(LAYERS):
                 assert abs(inflow(report, layer, row, column) - pumped.get((layer, row, column), 0)) < 1e-8
                 drawdown = -(level(report, layer - 1, row, column) + level(report, layer, row, column)) / 2
-                sinking_mm += 1000 * STORAGE * thickness[layer][row][column] * drawdown
+                sinking_mm += 1000 * harness.STORAGE * thickness[layer][row][column] * drawdown
             assert sinking_mm <= limits[district_at(row, column)] + 1e-6
             assert -1e-6 <= report["settlement_mm"][row][column] - sinking_mm <= 0.001 + 1e-6
     return report
@@ -115,8 +95,8 @@ for well, result, without in zip(wells, shared["wells"], plain["wells"]):
     supplies_without[district] += without["allowance_m3_per_day"]
 assert [district["supply_without_shares_m3_per_day"] for district in shared["districts"]] == supplies_without
 
-refusal = run("--share", str((general_tenths + 1) / 10), "--share", "0=0.5")
-assert refusal.returncode == 1 and "the guaranteed shares break" in refusal.stderr
+refusal = harness.run(source, "--json", "--share", str((general_tenths + 1) / 10), "--share", "0=0.5", exit_code=1)
+assert "the guaranteed shares break" in refusal.stderr
 
 capped = checked_report(cap=150)
 assert capped["removed_by_cap_m3_per_day"] == sum(max(well["requested_m3_per_day"] - 150, 0) for well in wells)
