@@ -1,12 +1,10 @@
-// Reads a scenario from JSON, the limits that replace its own, and the shares. A mistake in the
-// JSON fails with a json.Error, which says where it is.
+// Reads a scenario from JSON. A mistake fails with a json.Error, which says where it is.
 import json { Node }
 import unicode
 import ./scenario {
   Aquifer, Area, Basin, Clay, Demand, District, Grid, Ground, Limit, Millimeters, Scenario, Well,
   as_seen,
 }
-import ./shares { General, OwnShares, Percent, Sharing, Tenths }
 
 pub fn read_scenario(source: [u8]) -> Scenario {
   document = json.parse(source)
@@ -228,70 +226,3 @@ fn read_well(node: Node, basin: Basin) -> Well {
 
   Well { name: read_name(node.at("name")), cell, aquifer, demand: Demand { minimum, requested } }
 }
-
-pub data BadLimit { setting: Text, reason: Text }
-
-// Each setting is a district's code and its new limit, such as "N=120".
-pub fn replace_limits(edit districts: [District], settings: [Text]) {
-  var replaced = Set<Size>()
-  for setting in settings {
-    (code, some(number)) = setting.cut_last('=')
-      else fail BadLimit { setting, reason: "expected CODE=MM" }
-    index = districts.find_where(district => district.code == code)
-      else fail BadLimit { setting, reason: "no district has that code" }
-    if replaced.has(index) {
-      fail BadLimit { setting, reason: "that district is given twice" }
-    }
-
-    replaced.add(index)
-    districts[index].limit = parse_limit(number) else fail BadLimit {
-      setting,
-      reason: "expected 0 to {scenario.max_limit_mm} mm, with at most 3 decimal places",
-    }
-  }
-}
-
-fn parse_limit(text: Str) -> Limit? { Limit.of(try Millimeters.read(text)) }
-
-pub data BadShare { setting: Text, reason: Text }
-
-// Each setting is the general share, such as "45" or "max", or a district's, such as "N=12.5".
-// Returns none if there are no settings.
-pub fn read_sharing(districts: [District], settings: [Text]) -> Sharing? {
-  if settings.is_empty() { return none }
-
-  var general: General? = none, own: OwnShares = Map()
-  for setting in settings {
-    (code, some(number)) = setting.cut_last('=') else {
-      if general is not none {
-        fail BadShare { setting, reason: "the general share is given twice" }
-      }
-
-      general = if setting == "max" { :max } else { :percent(read_percent(setting, setting)) }
-      continue
-    }
-
-    index = districts.find_where(district => district.code == code)
-      else fail BadShare { setting, reason: "no district has that code" }
-    if own.has(index) {
-      fail BadShare { setting, reason: "that district is given twice" }
-    }
-
-    if number == "max" {
-      fail BadShare { setting, reason: "only the general share can be max" }
-    }
-
-    own[index] = read_percent(number, setting)
-  }
-
-  Sharing { general: general else :percent(0), own }
-}
-
-fn read_percent(number: Str, setting: Str) -> Percent {
-  parse_percent(number) else fail BadShare {
-    setting,
-    reason: "expected a percent from 0 to 100, with at most 1 decimal place",
-  }
-}
-
-fn parse_percent(text: Str) -> Percent? { Percent.of(try Tenths.read(text)) }

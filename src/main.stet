@@ -4,8 +4,9 @@ import json
 import system
 import ./capping { CapTooLow }
 import ./compaction { Implausible }
+import ./district_options { BadSetting }
 import ./flow { NoSupply }
-import ./input { BadLimit, BadScenario, BadShare }
+import ./input { BadScenario }
 import ./printing
 import ./scenario { Amount }
 import ./study { NoPlan }
@@ -43,8 +44,8 @@ fn complain(exit: Exit, message: Str) -> u8 {
 fn answer(options: Options) -> Text {
   source = io.reader_or_stdin(options.scenario.path()).read_all()
   var scenario = input.read_scenario(source) catch e { fail BadScenario.of(e, source) }
-  input.replace_limits(edit scenario.districts, options.limits)
-  sharing = input.read_sharing(scenario.districts, options.shares)
+  district_options.replace_limits(edit scenario.districts, options.limits)
+  sharing = district_options.read_sharing(scenario.districts, options.shares)
   report = match options.cap {
     some(cap) => capping.run(scenario, cap, sharing)
     none => study.run(scenario, sharing)
@@ -60,8 +61,7 @@ fn main() -> u8 {
     return match e {
       io.Error(error) => complain(:bad_input, "{error}")
       BadScenario(bad) => complain(:bad_input, "{bad.place}: {bad.reason}")
-      BadLimit(bad) => complain(:bad_input, "--limit {bad.setting}: {bad.reason}")
-      BadShare(bad) => complain(:bad_input, "--share {bad.setting}: {bad.reason}")
+      BadSetting(bad) => complain(:bad_input, "{bad.option} {bad.setting}: {bad.reason}")
       CapTooLow(low) => complain(
         :bad_input,
         "--cap {low.cap}: can't be less than well {low.well}'s protected minimum of {low.minimum} m3/day",
