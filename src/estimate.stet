@@ -19,7 +19,7 @@ const balance = 4.0
 // Keeps a step's length positive and finite.
 const tiny = 1e-9
 
-// The share of the headroom that's left unused, for the rounding errors in sums of F32s.
+// The fraction of the headroom that's left unused, for the rounding errors in sums of F32s.
 const margin = 1e-4
 
 // `value` is the estimate, from 0 to `high`. The next step starts from `point`, and `anchor` is the

@@ -16,15 +16,15 @@ pub data Link { low: Size, high: Size, conductance: F64 } where low < high
 // This node has no path to a held level, so its own level isn't determined.
 pub data CutOff { node: Size }
 
-// An eliminated node. Its level is its inflow over `pivot`, plus `shares` of the next nodes'
-// levels.
-type Node { pivot: F64, shares: List<F64> }
+// An eliminated node. Its level is its inflow over `pivot`, plus the next nodes' levels, each
+// times its weight.
+type Node { pivot: F64, weights: List<F64> }
 
 pub type Network { nodes: List<Node> }
 
 // In leaky ground an effect can fade below 1e-308, where processors are many times slower. So
-// shares, flows and levels below this are taken as zero, which keeps their products above that. The
-// ranges of the input keep anything that matters far larger.
+// weights, flows and levels below this are taken as zero, which keeps their products above that.
+// The ranges of the input keep anything that matters far larger.
 const negligible = 1e-150
 
 inline fn drop_negligible(edit lanes: Lanes) {
@@ -38,24 +38,24 @@ inline fn drop_negligible(edit lanes: Lanes) {
 pub fn Network.new(take to_held: List<F64>, links: [Link]) -> Network {
   var band = band_of(to_held.size, links), nodes = List<Node>()
   for node in 0..band.size {
-    var shares = replace(edit band[node], [])
-    pivot = to_held[node] + shares.sum()
+    var conductances = replace(edit band[node], [])
+    pivot = to_held[node] + conductances.sum()
     if pivot == 0.0 { fail CutOff { node } }
 
-    for edit share in shares {
-      if share < negligible * pivot { share = 0.0 }
+    for edit conductance in conductances {
+      if conductance < negligible * pivot { conductance = 0.0 }
     }
 
     // What flowed through this node now flows directly between its neighbors.
-    for offset, conductance in shares {
+    for offset, conductance in conductances {
       if conductance == 0.0 { continue }
       neighbor = node + 1 + offset
       to_held[neighbor] += conductance / pivot * to_held[node]
-      add_scaled(edit band[neighbor], conductance / pivot, shares[offset + 1..])
+      add_scaled(edit band[neighbor], conductance / pivot, conductances[offset + 1..])
     }
 
-    for edit share in shares { share /= pivot }
-    nodes.push(Node { pivot, shares })
+    for edit conductance in conductances { conductance /= pivot }
+    nodes.push(Node { pivot, weights: conductances })
   }
 
   Network { nodes }
@@ -89,16 +89,16 @@ pub simd fn Network.solve_lanes(self, edit values: [Lanes]) {
     drop_negligible(edit values[at])
     inflow = values[at]
     if inflow.all(flow => flow == 0.0) { continue }
-    for offset, share in node.shares {
-      for lane in 0..lane_count { values[at + 1 + offset][lane] += share * inflow[lane] }
+    for offset, weight in node.weights {
+      for lane in 0..lane_count { values[at + 1 + offset][lane] += weight * inflow[lane] }
     }
   }
 
   for at, node in reverse @nodes {
     var level = values[at]
     for lane in 0..lane_count { level[lane] /= node.pivot }
-    for offset, share in node.shares {
-      for lane in 0..lane_count { level[lane] += share * values[at + 1 + offset][lane] }
+    for offset, weight in node.weights {
+      for lane in 0..lane_count { level[lane] += weight * values[at + 1 + offset][lane] }
     }
 
     drop_negligible(edit level)

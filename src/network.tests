@@ -42,7 +42,7 @@ test "in every lane, the flows at each node balance" (seed: u32) {
   }
 }
 
-// Solving multiplies shares by levels, and processors are many times slower if the product is
+// Solving multiplies weights by levels, and processors are many times slower if the product is
 // nearer to zero than 2.2e-308.
 fn is_quick_to_multiply(number: F64) -> Bool { number == 0.0 or number * number > 2.3e-308 }
 
@@ -56,7 +56,7 @@ test "however quickly an effect fades, no number is small enough to be slow" (se
 
   leak = F64(10).powi(rng.between(0, 30))
   network = Network.new(List.filled(width * length, leak), links)
-  expect network.nodes.all(node => node.shares.all(is_quick_to_multiply))
+  expect network.nodes.all(node => node.weights.all(is_quick_to_multiply))
 
   var inflows = List.filled(network.size(), 0.0)
   source = rng.below(inflows.size)

@@ -38,9 +38,9 @@ fn random_grid(edit rng: Rng, size: Size, typical: F64) -> Grid {
 
 // For one layer in three, some cells are zero.
 fn patchy_grid(edit rng: Rng, size: Size, typical: F64) -> Grid {
-  share_of_zeros = [0.0, 0.0, 0.4][rng.below(3)]
+  chance_of_zero = [0.0, 0.0, 0.4][rng.below(3)]
   random_grid(edit rng, size, typical)
-    .map(value => if rng.chance(share_of_zeros) { 0.0 } else { value })
+    .map(value => if rng.chance(chance_of_zero) { 0.0 } else { value })
 }
 
 // A ragged map that has a cell of each district.
