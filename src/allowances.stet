@@ -97,15 +97,6 @@ pub fn Plan.at(problem: Problem, take amounts: List<Amount>) -> Plan? {
   Plan { problem, amounts, headroom }
 }
 
-// Refusing a plan harms nobody: if the minimums break a limit, so would any allowances.
-pub proof fn no_plan_is_missed(problem: Problem, amounts: [Amount]) {
-  require problem.meets_demands(amounts), problem.is_within_limits(amounts)
-  claim problem.is_within_limits(problem.minimums())
-
-  // No allowances are less than the minimums.
-  less_is_within_limits(problem, problem.minimums(), amounts)
-}
-
 pub proof fn less_is_within_limits(problem: Problem, less: [Amount], more: [Amount]) {
   require less.size == more.size, every well, amount in less { amount <= more[well] }
   require problem.is_within_limits(more)

@@ -49,8 +49,8 @@ pub spec fn Shares.have_plan(self, scenario: Scenario, problem: Problem) -> Bool
   problem.is_within_limits(@least_amounts(scenario))
 }
 
-// Refusing shares harms nobody: if the guarantees break a limit, so would any amounts that meet
-// them.
+// A refusal harms nobody: if the guarantees break a limit, so would any amounts that meet them.
+// With shares of 0, that's said of the protected minimums.
 pub proof fn no_plan_is_missed(
   shares: Shares,
   scenario: Scenario,

@@ -5,7 +5,10 @@ import ./compaction
 import ./flow { Flow }
 import ./scenario { Amount, Limit, Position, Scenario }
 import ./search { Found }
-import ./shares { Percent, Shares, Sharing, largest_share, shares_asked, zero_shares_are_minimums }
+import ./shares {
+  Percent, Shares, Sharing, largest_share, no_plan_is_missed, shares_asked,
+  zero_shares_are_minimums,
+}
 
 // Here and in a district's result, the optional fields are there only in a study with shares.
 pub data WellResult {
@@ -81,15 +84,19 @@ pub fn run(scenario: Scenario, sharing: Sharing? = none) -> Report {
   }
 
   // The harm to rule out, in the map's own terms: no land sinks past its district's limit, by more
-  // than a trillionth of it.
+  // than a trillionth of it. The limit is worked out here, so that it checks the code's own.
   claim if succeeds {
+    (femtometers_per_micrometer, trillion) = (1_000_000_000, 1_000_000_000_000)
     rates = compaction.sinking_rates(scenario.basin, Flow.new(scenario.basin), scenario.wells)
     every site, cell in scenario.basin.area.land_cells() {
-      scenario.basin.area.cells[cell] is :land(district)
-        and range_list(0, scenario.wells.size)
-            .sum(well => rates[well][site] * result.wells[well].allowance_m3_per_day)
-          <= scenario.districts[district].limit.units * 1_000_000_000
-            + scenario.districts[district].limit.units / 1000
+      sinking = range_list(0, scenario.wells.size)
+        .sum(well => rates[well][site] * result.wells[well].allowance_m3_per_day)
+      if scenario.basin.area.cells[cell] is :land(district) {
+        limit = scenario.districts[district].limit.units * femtometers_per_micrometer
+        sinking <= limit + limit / trillion
+      } else {
+        false
+      }
     }
   }
 
@@ -265,7 +272,12 @@ fn decide(scenario: Scenario, sharing: Sharing?, flow: Flow, problem: Problem) -
   prove if shares_asked(sharing, 0).have_plan(scenario, problem) {
     problem.is_within_limits(problem.minimums())
   } by {
-    allowances.no_plan_is_missed(problem, shares_asked(sharing, 0).least_amounts(scenario))
+    no_plan_is_missed(
+      Shares {},
+      scenario,
+      problem,
+      shares_asked(sharing, 0).least_amounts(scenario),
+    )
   }
 
   at_minimums = Plan.at_minimums(problem) else fail NoPlan {
