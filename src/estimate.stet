@@ -7,8 +7,46 @@
 import math
 import parallel
 import ./allowances { Plan }
-import ./bounds { Price }
+import ./bounds { Price, Span, is_within, supply_bound }
 import ./relaxation { site_units }
+import ./scenario { Amount }
+
+// An estimate is close once its total is this much of a bound, which is to say within 1%.
+const close_enough = 0.99
+
+// The number of steps in each round. Rounds do best if each is longer than the last, so they
+// double. Testing a round takes an exact bound, which costs about as much as 20 steps, so the short
+// ones aren't tested. With a well in each of 120 × 120 cells, the first tested round has been close
+// enough, and the other two are spares for harder ground.
+const warm_up_rounds = [16, 32, 64, 128]
+const tested_rounds = [256, 512, 1024]
+
+// The amounts are ready to be rounded, largest fraction first.
+pub data CloseEstimate { amounts: List<F64>, upper_bound: Int }
+
+// Returns none if no round comes close to a bound on the plans within these spans. `known_prices`
+// are an unfinished relaxation's, which often give a better bound than the estimate's own.
+pub fn close_to_best(start: Plan, spans: [Span], known_prices: [Price]) -> CloseEstimate? {
+  require spans.size == start.amounts.size
+  claim if result is some(close) {
+    every rival: List<Amount> {
+      if start.can_grow_to(rival) and is_within(spans, rival) { rival.sum() <= close.upper_bound }
+    }
+  }
+
+  var estimate = Estimate.new(start), upper_bound = supply_bound(start, spans, known_prices)
+  for steps in warm_up_rounds { estimate.improve(steps) }
+  for steps in tested_rounds {
+    estimate.improve(steps)
+    upper_bound = min(upper_bound, supply_bound(start, spans, estimate.prices()))
+    amounts = estimate.amounts()
+    if amounts.sum() >= close_enough * F64(upper_bound) {
+      return CloseEstimate { amounts: dithered(amounts), upper_bound }
+    }
+  }
+
+  none
+}
 
 // The wells are added up in this many parts on any number of cores, so that the sums are the same.
 const part_count = 16
@@ -44,9 +82,9 @@ type FreeWell { index: Size, extra: Unknown, rates: List<F32> }
 type PricedSite { price: Unknown, headroom: F64, unit: F64 }
 
 // The extra amounts fit in the headroom once they're multiplied by `scale`.
-pub type Estimate { start: read Plan, wells: List<FreeWell>, sites: List<PricedSite>, scale: F64 }
+type Estimate { start: read Plan, wells: List<FreeWell>, sites: List<PricedSite>, scale: F64 }
 
-pub fn Estimate.new(start: Plan) -> Estimate {
+fn Estimate.new(start: Plan) -> Estimate {
   units = site_units(start)
   extras = parallel.filled_by(start.amounts.size, well => start.ceiling(well) - start.amounts[well])
   free = List.filled_by(extras.size, well => Size(well)).filter(well => extras[well] > 0)
@@ -67,7 +105,7 @@ pub fn Estimate.new(start: Plan) -> Estimate {
 
   // Begin with amounts that fit, and with prices at which a well about breaks even.
   var estimate = Estimate { start, wells, sites, scale: 1.0 }
-  for at, load in estimate.pass(_ => 0.0, (edit _, _) => 1.0) {
+  for at, load in estimate.sinking_under(_ => 1.0) {
     estimate.sites[at].price.value = 1.0 / max(load, 1.0)
   }
 
@@ -99,6 +137,12 @@ fn Estimate.pass(
   List.filled_by(prices.size, site => parts.sum(part => F64(part[site])))
 }
 
+// Returns how far each site sinks if each well pumps this much extra. It's a pass that ignores the
+// prices and changes nothing.
+fn Estimate.sinking_under(edit self, amount: fn(Unknown) -> F64) -> List<F64> {
+  @pass(_ => 0.0, (edit extra, _) => amount(extra))
+}
+
 simd fn add_well(edit sinking: [F32], rates: [F32], amount: F32) {
   require rates.size == sinking.size
 
@@ -107,14 +151,14 @@ simd fn add_well(edit sinking: [F32], rates: [F32], amount: F32) {
 
 fn Estimate.find_scale(edit self) {
   @scale = 1.0
-  for at, sinking in @pass(_ => 0.0, (edit extra, _) => extra.value) {
+  for at, sinking in @sinking_under(extra => extra.value) {
     usable = (1.0 - margin) * @sites[at].headroom
     if sinking > usable { @scale = min(@scale, usable / sinking) }
   }
 }
 
-// Takes one round of steps. Rounds do best if each is longer than the last.
-pub fn Estimate.improve(edit self, steps: Int) {
+// Takes one round of steps.
+fn Estimate.improve(edit self, steps: Int) {
   if @wells.is_empty() { return }
 
   @restart()
@@ -147,12 +191,24 @@ fn Estimate.restart(edit self) {
 }
 
 // Returns amounts that are within the limits.
-pub fn Estimate.amounts(self) -> List<F64> {
+fn Estimate.amounts(self) -> List<F64> {
   var amounts = @start.amounts.map(amount => F64(amount))
   for well in @wells { amounts[well.index] += @scale * well.extra.value }
   amounts
 }
 
-pub fn Estimate.prices(self) -> List<Price> {
+fn Estimate.prices(self) -> List<Price> {
   List.filled_by(@sites.size, at => Price.near(at, @sites[at].price.value / @sites[at].unit))
+}
+
+const golden_ratio = 1.618033988749895
+
+// An estimate gives neighbors nearly the same fractions, and rounding a whole patch of them up
+// would use headroom that the other wells need. This changes the fractions so that the largest ones
+// are scattered, with each well's chance in proportion to the fraction that it had.
+fn dithered(amounts: [F64]) -> List<F64> {
+  List.filled_by(amounts.size, well => {
+    (fraction, threshold) = (amounts[well] % 1.0, 1.0 - F64(well) * golden_ratio % 1.0)
+    amounts[well].floor() + fraction / (fraction + threshold)
+  })
 }

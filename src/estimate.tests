@@ -16,7 +16,7 @@ test "two wells share two limits, and one that can't pump is left out" {
 
   start = start_of(problem)
   var estimate = Estimate.new(start)
-  for steps in [16, 32, 64, 128] { estimate.improve(steps) }
+  for steps in warm_up_rounds { estimate.improve(steps) }
   for well, best in [20.0 / 3.0, 0.0, 20.0 / 3.0] {
     expect estimate.amounts()[well].is_near(best, 0.001)
   }
@@ -53,6 +53,13 @@ test "with every site at its limit, the amounts and the bound come close to the 
 
   start = start_of(problem)
   var estimate = Estimate.new(start)
-  for steps in [16, 32, 64, 128] { estimate.improve(steps) }
+  for steps in warm_up_rounds { estimate.improve(steps) }
   expect estimate.amounts().sum() > 4995.0 and estimate.bound() < 5005
+}
+
+test "equal fractions are rounded up in scattered wells, and whole amounts are left alone" {
+  amounts = dithered(List.filled(100, 8.25) + [3.0])
+  first_raised = List.filled_by(100, well => well).sorted_by(well => -amounts[well])[..25].sorted()
+  for at in 1..25 { expect 2 <= first_raised[at] - first_raised[at - 1] <= 8 }
+  expect amounts[..100].all(amount => 8.0 < amount < 9.0) and amounts[100] == 3.0
 }

@@ -1,11 +1,16 @@
 // Searches for the whole amounts with the largest total, by branch and bound.
 //
-// Rounding the fractional solution loses less than a cubic meter for each site that's at its limit.
-// Winning that back can take exponential time, so the search stops after a fixed amount of work,
-// and says what it couldn't rule out. It only proposes amounts, and Plan decides what's allowed.
+// It first solves the problem with fractions allowed. Rounding that solution loses less than a
+// cubic meter for each site that's at its limit. Winning that back can take exponential time, so
+// the branching stops after a fixed amount of work, and the search says what it couldn't rule out.
+//
+// The fractional problem has no such limit. If it takes long, the search tries an estimate, and
+// settles for that if it's close. If it isn't, the solving goes on for as long as it takes.
+//
+// The search only proposes amounts, and Plan decides what's allowed.
 import ./allowances { Plan, ceiling_holds }
 import ./bounds { Price, Span, is_within, supply_bound }
-import ./estimate { Estimate }
+import ./estimate { close_to_best }
 import ./relaxation { Relaxation }
 import ./scenario { Amount }
 
@@ -24,15 +29,18 @@ fn is_more_promising(a: Branch, b: Branch) -> Bool {
   (-a.upper_bound, a.depth) < (-b.upper_bound, b.depth)
 }
 
-// About a second of arithmetic. Counting steps and not time gives the same plan on every machine.
-pub const usual_budget = 2_000_000_000
+// Work is counted in arithmetic steps and not in time, so every machine gets the same plan.
+pub data WorkLimits {
+  // No branch is started after this much work in all, which is about a second's. One that has been
+  // started is finished, so any positive limit solves the fractional problem.
+  stop_branching_at: Int = 2_000_000_000,
 
-// A minute or two on four cores. It's enough for 5,000 sites to end at their limits.
-const usual_patience = 600_000_000_000
+  // The estimate is tried after this much work on the fractional problem. That's a minute or two on
+  // four cores, and is enough for 5,000 sites to end at their limits.
+  try_estimate_at: Int = 600_000_000_000,
+}
 
-// A branch that has been started is finished, so any positive budget solves the fractional problem.
-// But if that takes more work than `patience`, the search settles for a close estimate.
-pub fn best_plan(start: Plan, budget: Int, patience: Int = usual_patience) -> Found {
+pub fn best_plan(start: Plan, limits: WorkLimits = WorkLimits {}) -> Found {
   claim result.plan.problem == start.problem
   claim start.can_grow_to(result.plan.amounts)
   claim result.plan.is_full()
@@ -44,9 +52,8 @@ pub fn best_plan(start: Plan, budget: Int, patience: Int = usual_patience) -> Fo
   var best = copy start, relaxation = Relaxation.new(start), open = Heap<Branch>()
   best.fill()
   open.push(every_plan(start), is_more_promising)
-  work_per_branch = 20_000 + 4 * start.amounts.size * (start.headroom.size + 100)
   var branch_work = 0
-  while branch_work + relaxation.work() < budget {
+  while branch_work + relaxation.work() < limits.stop_branching_at {
     // A plan that's better than the best one so far is in some open branch.
     invariant every rival: List<Amount> {
       if start.can_grow_to(rival) and rival.sum() > best.amounts.sum() {
@@ -57,12 +64,14 @@ pub fn best_plan(start: Plan, budget: Int, patience: Int = usual_patience) -> Fo
     branch = open.pop(is_more_promising) else break
     if branch.upper_bound <= best.total() { continue }
 
-    branch_work += work_per_branch
+    branch_work += work_per_branch(start)
     spans = branch.spans
     lowest = at_low_ends(start, spans) else continue
-    relaxation.solve(spans, patience)
-    if relaxation.work() >= patience {
+    relaxation.solve(spans, work_limit: limits.try_estimate_at)
+    if relaxation.work() >= limits.try_estimate_at {
       if estimated_plan(start, relaxation.prices()) is some(found) { return found }
+
+      // The estimate wasn't close, so this goes on with no limit.
       relaxation.solve(spans)
     }
 
@@ -85,8 +94,16 @@ pub fn best_plan(start: Plan, budget: Int, patience: Int = usual_patience) -> Fo
   Found { plan: best, upper_bound }
 }
 
-// Returns none if the estimate doesn't come within 1% of a bound. The prices of an unfinished
-// relaxation often give a better bound than the estimate's own.
+// A rough count of a branch's work, apart from the simplex method's. Rounding and filling a plan
+// make about four passes over each well's rates, and the constants stand for the copying and
+// sorting that even a tiny problem needs. A change here changes the plans of searches that stop
+// short.
+fn work_per_branch(start: Plan) -> Int {
+  (passes, overhead_per_well, overhead) = (4, 100, 20_000)
+  overhead + passes * start.amounts.size * (start.headroom.size + overhead_per_well)
+}
+
+// Returns none if the estimate isn't close.
 fn estimated_plan(start: Plan, prices: [Price]) -> Found? {
   claim if result is some(found) {
     found.plan.problem == start.problem
@@ -100,31 +117,8 @@ fn estimated_plan(start: Plan, prices: [Price]) -> Found? {
     }
   }
 
-  spans = every_plan(start).spans
-  var estimate = Estimate.new(start), upper_bound = supply_bound(start, spans, prices)
-  for steps in [16, 32, 64, 128] { estimate.improve(steps) }
-  for steps in [256, 512, 1024] {
-    estimate.improve(steps)
-    upper_bound = min(upper_bound, supply_bound(start, spans, estimate.prices()))
-    amounts = estimate.amounts()
-    if amounts.sum() >= 0.99 * F64(upper_bound) {
-      return Found { plan: rounded(start, dithered(amounts)), upper_bound }
-    }
-  }
-
-  none
-}
-
-const golden_ratio = 1.618033988749895
-
-// An estimate gives neighbors nearly the same fractions, and rounding a whole patch of them up
-// would use headroom that the other wells need. This changes the fractions so that the largest ones
-// are scattered, with each well's chance in proportion to the fraction that it had.
-fn dithered(amounts: [F64]) -> List<F64> {
-  List.filled_by(amounts.size, well => {
-    (fraction, threshold) = (amounts[well] % 1.0, 1.0 - F64(well) * golden_ratio % 1.0)
-    amounts[well].floor() + fraction / (fraction + threshold)
-  })
+  close = try close_to_best(start, every_plan(start).spans, prices)
+  Found { plan: rounded(start, close.amounts), upper_bound: close.upper_bound }
 }
 
 fn add_halves(edit open: Heap<Branch>, halves: [List<Span>], depth: Int, upper_bound: Int) {

@@ -5,10 +5,13 @@ import ./allowances { Problem, Site }
 import ./samples { best_total_by_trial, random_problem, start_of }
 import ./scenario { Demand }
 
+const only_rounding = WorkLimits { stop_branching_at: 1 }
+const estimate_at_once = WorkLimits { stop_branching_at: 1, try_estimate_at: 0 }
+
 test "it finds the best total, and knows that it has" (seed: u32) {
   problem = random_problem(seed, 5, 4, 5)
   start = start_of(problem)
-  found = best_plan(start, usual_budget)
+  found = best_plan(start)
   expect found.plan.total() == best_total_by_trial(problem)
   expect found.upper_bound == found.plan.total()
 }
@@ -21,7 +24,7 @@ test "from a higher start, it finds the best total that takes nothing back" (see
     raised.demands[well] = Demand { ..demand, minimum: start.amounts[well] }
   }
 
-  found = best_plan(start, usual_budget)
+  found = best_plan(start)
   for well, amount in start.amounts { expect found.plan.amounts[well] >= amount }
   expect found.plan.total() == best_total_by_trial(raised)
   expect found.upper_bound == found.plan.total()
@@ -30,13 +33,13 @@ test "from a higher start, it finds the best total that takes nothing back" (see
 test "a search that's cut short doesn't understate what's possible" (seed: u32) {
   problem = random_problem(seed, 5, 4, 5)
   best = best_total_by_trial(problem) else panic("the minimums fit")
-  found = best_plan(start_of(problem), each(0, 1, 30_000, 60_000))
+  found = best_plan(start_of(problem), WorkLimits { stop_branching_at: each(0, 1, 30_000, 60_000) })
   expect found.plan.total() <= best <= found.upper_bound
 }
 
 test "rounding alone loses less than a cubic meter for each site" (seed: u32) {
   problem = random_problem(seed, 30, 8, scenario.max_amount / 1000)
-  found = best_plan(start_of(problem), 1)
+  found = best_plan(start_of(problem), only_rounding)
   expect found.upper_bound - found.plan.total() < problem.sites.size
 }
 
@@ -64,30 +67,23 @@ test "the bound is the best total, when that's known by construction" (seed: u32
   })
 
   problem = Problem { district_count: 1, sites, demands, rates }
-  found = best_plan(start_of(problem), each(1, 500_000))
+  found = best_plan(start_of(problem), WorkLimits { stop_branching_at: each(1, 500_000) })
   total = best.sum(amount => Int(amount))
   expect found.upper_bound == total
   expect total - site_count < found.plan.total() <= total
 }
 
-test "a search that runs out of patience doesn't understate what's possible" (seed: u32) {
+test "a search that settles for an estimate doesn't understate what's possible" (seed: u32) {
   problem = random_problem(seed, 5, 4, 5)
   best = best_total_by_trial(problem) else panic("the minimums fit")
-  found = best_plan(start_of(problem), 1, patience: 0)
+  found = best_plan(start_of(problem), estimate_at_once)
   expect found.plan.total() <= best <= found.upper_bound
 }
 
-test "running out of patience loses at most 1%, besides the rounding" (seed: u32) {
+test "settling for an estimate loses at most 1%, besides the rounding" (seed: u32) {
   problem = random_problem(seed, 12, 8, scenario.max_amount / 1000)
-  found = best_plan(start_of(problem), 1, patience: 0)
+  found = best_plan(start_of(problem), estimate_at_once)
   expect found.upper_bound - found.plan.total() <= found.upper_bound / 100 + problem.demands.size
-}
-
-test "equal fractions are rounded up in scattered wells, and whole amounts are left alone" {
-  amounts = dithered(List.filled(100, 8.25) + [3.0])
-  first_raised = List.filled_by(100, well => well).sorted_by(well => -amounts[well])[..25].sorted()
-  for at in 1..25 { expect 2 <= first_raised[at] - first_raised[at - 1] <= 8 }
-  expect amounts[..100].all(amount => 8.0 < amount < 9.0) and amounts[100] == 3.0
 }
 
 test "it finds a cubic meter that rounding loses" {
@@ -101,9 +97,9 @@ test "it finds a cubic meter that rounding loses" {
     rates: [[13, 0], [2, 15], [1, 14], [2, 5]],
   }
 
-  only_rounded = best_plan(start_of(problem), 1)
+  only_rounded = best_plan(start_of(problem), only_rounding)
   expect only_rounded.plan.total() == 9 and only_rounded.upper_bound == 10
-  expect best_plan(start_of(problem), usual_budget).plan.amounts == [3, 3, 1, 3]
+  expect best_plan(start_of(problem)).plan.amounts == [3, 3, 1, 3]
 }
 
 // Each site has half a cubic meter to spare, which its two wells pass back and forth as the search
@@ -120,8 +116,9 @@ test "a deep search takes little memory" {
     })),
   }
 
+  limits = WorkLimits { stop_branching_at: 200_000_000 }
   (supply, upper_bound) = tasks.isolated(limits: tasks.Limits { memory: 1 << 24 }, () => {
-    found = best_plan(start_of(problem), usual_budget / 10)
+    found = best_plan(start_of(problem), limits)
     (found.plan.total(), found.upper_bound)
   })
 

@@ -293,7 +293,7 @@ fn decide(scenario: Scenario, sharing: Sharing?, flow: Flow, problem: Problem) -
   }
 
   var report = best_report(scenario, flow, at_guarantees)
-  report.add_shares(scenario, shares, search.best_plan(at_minimums, search.usual_budget).plan)
+  report.add_shares(scenario, shares, search.best_plan(at_minimums).plan)
   report
 }
 
@@ -321,7 +321,7 @@ fn best_report(scenario: Scenario, flow: Flow, start: Plan) -> Report {
   }
 
   problem = start.problem
-  Found { plan, upper_bound } = search.best_plan(start, search.usual_budget)
+  Found { plan, upper_bound } = search.best_plan(start)
   sinking = problem.sinking_at_sites(plan.amounts)
   levels = flow.water_levels(scenario.wells, plan.amounts.map(amount => Int(amount)))
   wells = well_results(scenario, plan, flow, levels)
