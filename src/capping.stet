@@ -1,7 +1,8 @@
 // Puts one ceiling on every well, by studying the scenario with its larger requests cut to the cap.
+import ./outcome { NoPlan, Report }
 import ./scenario { Amount, Demand, Scenario, Well }
 import ./shares { Sharing }
-import ./study { NoPlan, Report }
+import ./study
 
 // No allowance could be both within the cap and at least this well's protected minimum, which is
 // the largest of any well.

@@ -1,5 +1,4 @@
 import ./samples { random_scenario, random_sharing }
-import ./study { NoPlan }
 
 fn well(name: Str, minimum: Amount, requested: Amount) -> Well {
   Well { name, cell: 0, aquifer: 0, demand: Demand { minimum, requested } }

@@ -1,6 +1,7 @@
 import random { Rng }
 import ./compaction
 import ./flow { Flow }
+import ./outcome { NoPlan }
 import ./samples { random_scenario, well_at }
 import ./study
 
@@ -114,8 +115,8 @@ test "a scenario that's written out and read back has the same outcome" (seed: u
   expect read.basin.area == sample.basin.area
   expect read.districts == sample.districts and read.wells == sample.wells
 
-  report = study.run(sample) catch study.NoPlan(refusal) {
-    expect study.run(read) fails study.NoPlan(again) and again == refusal
+  report = study.run(sample) catch NoPlan(refusal) {
+    expect study.run(read) fails NoPlan(again) and again == refusal
     return
   }
 

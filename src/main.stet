@@ -7,9 +7,10 @@ import ./compaction { Implausible }
 import ./district_options { BadSetting }
 import ./flow { NoSupply }
 import ./input { BadScenario }
+import ./outcome { NoPlan }
 import ./printing
 import ./scenario { Amount }
-import ./study { NoPlan }
+import ./study
 
 // Finds the well allowances that supply the most water within each district's sinking limit.
 data Options {

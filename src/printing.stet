@@ -1,8 +1,8 @@
 // The report as people read it.
 import unicode
+import ./outcome { DistrictResult, NoPlan, Report }
 import ./scenario { Area, as_seen }
 import ./settlement_map
-import ./study { DistrictResult, NoPlan, Report }
 
 pub fn report_text(area: Area, report: Report) -> Text {
   var sections = List<Text>()

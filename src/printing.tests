@@ -1,8 +1,9 @@
 import random
+import ./outcome { WellResult }
 import ./samples { random_scenario, random_sharing }
 import ./scenario { Position }
 import ./shares { Sharing }
-import ./study { WellResult }
+import ./study
 
 fn mill(take constrained_by: List<Text>) -> WellResult {
   WellResult {

@@ -1,6 +1,6 @@
 // Draws the settlement as text, with one digit for each land cell.
+import ./outcome { LandMap }
 import ./scenario { Area, Millimeters }
-import ./study { LandMap }
 
 // A space between cells makes them about square. A wider map than this does without, to fit a
 // screen.

@@ -1,6 +1,7 @@
 import random { Rng }
+import ./outcome { DistrictResult }
 import ./samples { best_total_by_trial, leaky_plain, random_scenario, random_sharing, well_at }
-import ./scenario { Demand, District, Millimeters, Well }
+import ./scenario { Demand, District, Limit, Millimeters, Well }
 import ./shares { OwnShares }
 
 // The slow way to find the sinking: solve the levels under these amounts, and squeeze each clay.

@@ -1,0 +1,183 @@
+// Fills in the figures of a report or a refusal.
+import ./allowances { Plan, Problem }
+import ./compaction
+import ./flow { Flow }
+import ./outcome { AquiferResult, DistrictResult, LandMap, Report, WellResult }
+import ./promises {
+  are_broken_by, constraining_districts, explains_each_cut, lists_each_well, shows_the_shares,
+}
+import ./scenario { Amount, Scenario }
+import ./search { Found }
+import ./shares { Shares }
+
+// Returns the districts whose limits these amounts break.
+pub fn broken_limits(
+  scenario: Scenario,
+  problem: Problem,
+  amounts: [Amount],
+) -> List<DistrictResult> {
+  proved require problem.district_count == scenario.districts.size
+  claim if not problem.is_within_limits(amounts) {
+    are_broken_by(result, scenario, problem, amounts)
+  }
+
+  districts = district_results(scenario, problem, problem.sinking_at_sites(amounts))
+  flagged(problem.broken_by(amounts)).map(at => districts[at])
+}
+
+// Reports on the best plan that gives no well less than `start` does.
+pub fn best_report(scenario: Scenario, flow: Flow, start: Plan) -> Report {
+  proved require start.problem.demands == scenario.wells.map(well => well.demand)
+  proved require start.problem.district_count == scenario.districts.size
+  claim lists_each_well(result.wells, scenario) and not result.has_shares()
+  claim start.can_grow_to(result.allowances())
+  claim explains_each_cut(result, scenario, start.problem)
+  claim result.supply_m3_per_day == result.allowances().sum()
+  claim every rival: List<Amount> {
+    if start.can_grow_to(rival) { rival.sum() <= result.supply_bound_m3_per_day }
+  }
+
+  problem = start.problem
+  Found { plan, upper_bound } = search.best_plan(start)
+  sinking = problem.sinking_at_sites(plan.amounts)
+  levels = flow.water_levels(scenario.wells, plan.amounts.map(amount => Int(amount)))
+  wells = well_results(scenario, plan, flow, levels)
+  Report {
+    supply_m3_per_day: plan.total(),
+    supply_bound_m3_per_day: upper_bound,
+    wells,
+    districts: district_results(scenario, problem, sinking),
+    settlement_mm: land_map(scenario, (site, _) => to_millimeters(sinking[site])),
+    aquifers: List.filled_by(scenario.basin.aquifers.size, layer => AquiferResult {
+      name: scenario.basin.aquifers[layer].name,
+      water_level_m: land_map(scenario, (_, cell) => levels[flow.node(cell, layer)]),
+    }),
+  }
+}
+
+// Adds what the shares guarantee, and what they cost next to the plan without them.
+pub fn add_shares(edit report: Report, scenario: Scenario, shares: Shares, without_shares: Plan) {
+  require report.wells.size == scenario.wells.size
+  claim shows_the_shares(report, scenario, shares)
+  claim report.allowances() == (old report).allowances()
+  claim every at, well in report.wells {
+    identical(well, WellResult {
+      ..(old report.wells)[at],
+      guaranteed_m3_per_day: well.guaranteed_m3_per_day,
+    })
+  }
+
+  report.general_share_percent = shares.general
+  report.supply_without_shares_m3_per_day = without_shares.total()
+  for well, guarantee in shares.guarantees(scenario) {
+    report.wells[well].guaranteed_m3_per_day = guarantee
+  }
+
+  requested = district_totals(scenario, report.wells.map(well => well.requested_m3_per_day))
+  supply = district_totals(scenario, report.wells.map(well => well.allowance_m3_per_day))
+  supply_without_shares = district_totals(scenario, without_shares.amounts)
+  for at, edit district in report.districts {
+    district.share_percent = shares.of_district(at)
+    district.requested_m3_per_day = requested[at]
+    district.supply_m3_per_day = supply[at]
+    district.supply_without_shares_m3_per_day = supply_without_shares[at]
+  }
+}
+
+// For each district, adds up the amounts of the wells that stand in it.
+fn district_totals(scenario: Scenario, amounts: [Amount]) -> List<Int> {
+  var totals = List.filled(scenario.districts.size, 0)
+  for at, well in scenario.wells {
+    totals[scenario.basin.area.district_at(well.cell)] += amounts[at]
+  }
+
+  totals
+}
+
+// Returns the positions of the flags that are set.
+fn flagged(flags: [Bool]) -> List<Size> {
+  claim result == range_list(0, flags.size).filter(at => flags[at])
+  claim result.is_empty() == not flags.has(true)
+
+  var found = List<Size>()
+  for at, is_set in flags {
+    if is_set { found.push(at) }
+  }
+
+  found
+}
+
+// Returns the names of the districts that constrain this well.
+fn constraint_names(scenario: Scenario, plan: Plan, well: Size) -> List<Text> {
+  proved require plan.problem.district_count == scenario.districts.size, plan.is_full()
+  require well < plan.amounts.size
+  claim result == constraining_districts(scenario, plan.problem, plan.amounts, well)
+  claim result.is_empty() == (plan.amounts[well] == plan.problem.demands[well].requested)
+
+  flagged(plan.constraints(well)).map(district => scenario.districts[district].name)
+}
+
+fn well_results(scenario: Scenario, plan: Plan, flow: Flow, levels: [F64]) -> List<WellResult> {
+  proved require plan.problem.district_count == scenario.districts.size, plan.is_full()
+  require plan.amounts.size == scenario.wells.size
+  claim result.size == scenario.wells.size
+  claim every at, well in result {
+    well.name == scenario.wells[at].name
+      and well.minimum_m3_per_day == scenario.wells[at].demand.minimum
+      and well.requested_m3_per_day == scenario.wells[at].demand.requested
+      and well.allowance_m3_per_day == plan.amounts[at]
+  }
+
+  claim every at, well in result {
+    well.constrained_by == constraining_districts(scenario, plan.problem, plan.amounts, at)
+      and well.constrained_by.is_empty() == (plan.amounts[at] == plan.problem.demands[at].requested)
+  }
+
+  List.filled_by(scenario.wells.size, at => {
+    well = scenario.wells[at]
+    WellResult {
+      name: well.name,
+      minimum_m3_per_day: well.demand.minimum,
+      requested_m3_per_day: well.demand.requested,
+      allowance_m3_per_day: plan.amounts[at],
+      water_level_m: levels[flow.node(well.cell, well.aquifer)],
+      constrained_by: constraint_names(scenario, plan, at),
+    }
+  })
+}
+
+fn to_millimeters(femtometers: i128) -> F64 { F64(compaction.to_micrometers(femtometers)) / 1000.0 }
+
+fn district_results(scenario: Scenario, problem: Problem, sinking: [i128]) -> List<DistrictResult> {
+  claim result.size == scenario.districts.size
+  claim every at, district in result { district.name == scenario.districts[at].name }
+
+  var worst: List<Size?> = List.filled(scenario.districts.size, none)
+  for at, site in problem.sites {
+    if worst[site.district] is some(other) and sinking[other] >= sinking[at] { continue }
+    worst[site.district] = at
+  }
+
+  area = scenario.basin.area
+  land = area.land_cells()
+  List.filled_by(worst.size, district => {
+    site = worst[district] else panic("every district is on the map")
+    DistrictResult {
+      name: scenario.districts[district].name,
+      limit_mm: scenario.districts[district].limit,
+      worst_sinking_mm: to_millimeters(sinking[site]),
+      worst_at: area.position(land[site]),
+    }
+  })
+}
+
+// `value` is given each land cell's number as a site, and as a cell.
+fn land_map(scenario: Scenario, value: fn(Size, Size) -> F64) -> LandMap {
+  area = scenario.basin.area
+  var rows: LandMap = List.filled(area.rows, List.filled(area.columns, none))
+  for site, cell in area.land_cells() {
+    rows[cell / area.columns][cell % area.columns] = value(site, cell)
+  }
+
+  rows
+}
