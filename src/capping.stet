@@ -1,5 +1,5 @@
 // Puts one ceiling on every well, by studying the scenario with its larger requests cut to the cap.
-import ./outcome { NoPlan, Report }
+import ./outcome { CapFigures, NoPlan, Report }
 import ./scenario { Amount, Demand, Scenario, Well }
 import ./shares { Sharing }
 import ./study
@@ -11,11 +11,8 @@ pub data CapTooLow { cap: Amount, well: Text, minimum: Amount }
 pub fn run(scenario: Scenario, cap: Amount, sharing: Sharing? = none) -> Report {
   // The outcome is the capped scenario's, so all that's proved of a study holds with a cap too.
   claim if succeeds {
-    study.run(capped(scenario, cap), sharing) returns report and identical(result, Report {
-      ..report,
-      cap_m3_per_day: cap,
-      removed_by_cap_m3_per_day: result.removed_by_cap_m3_per_day,
-    })
+    study.run(capped(scenario, cap), sharing) returns report
+      and identical(result, Report { ..report, cap_figures: result.cap_figures })
   }
 
   claim if fails NoPlan(refusal) {
@@ -30,8 +27,9 @@ pub fn run(scenario: Scenario, cap: Amount, sharing: Sharing? = none) -> Report 
   }
 
   claim if succeeds {
-    result.removed_by_cap_m3_per_day is some(removed)
-      and removed
+    result.cap_figures is some(figures)
+      and figures.cap_m3_per_day == cap
+      and figures.removed_m3_per_day
         == scenario.wells.sum(well => well.demand.requested)
           - result.wells.sum(well => well.requested_m3_per_day)
   }
@@ -49,8 +47,11 @@ pub fn run(scenario: Scenario, cap: Amount, sharing: Sharing? = none) -> Report 
 
   wells = capped_wells(scenario.wells, cap)
   var report = study.run(Scenario { ..scenario, wells }, sharing)
-  report.cap_m3_per_day = cap
-  report.removed_by_cap_m3_per_day = total_requested(scenario.wells) - total_requested(wells)
+  report.cap_figures = CapFigures {
+    cap_m3_per_day: cap,
+    removed_m3_per_day: total_requested(scenario.wells) - total_requested(wells),
+  }
+
   report
 }
 

@@ -42,6 +42,6 @@ test "a cap acts as if each larger request had been edited" (seed: u32, cap: Sma
     return
   }
 
-  expect run(sample, cap, sharing)
-    == Report { ..by_hand, cap_m3_per_day: cap, removed_by_cap_m3_per_day: removed }
+  cap_figures = CapFigures { cap_m3_per_day: cap, removed_m3_per_day: removed }
+  expect run(sample, cap, sharing) == Report { ..by_hand, cap_figures }
 }

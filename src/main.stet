@@ -1,6 +1,5 @@
 import cli
 import io
-import json
 import system
 import ./capping { CapTooLow }
 import ./compaction { Implausible }
@@ -9,6 +8,7 @@ import ./flow { NoSupply }
 import ./input { BadScenario }
 import ./outcome { NoPlan }
 import ./printing
+import ./report_json
 import ./scenario { Amount }
 import ./study
 
@@ -52,7 +52,7 @@ fn answer(options: Options) -> Text {
     none => study.run(scenario, sharing)
   }
 
-  if options.json { return json.encode(report) + "\n" }
+  if options.json { return report_json.encode(report) + "\n" }
   printing.report_text(scenario.basin.area, report)
 }
 

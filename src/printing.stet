@@ -1,13 +1,16 @@
 // The report as people read it.
 import unicode
-import ./outcome { DistrictResult, NoPlan, Report }
+import ./outcome { DistrictResult, DistrictSupply, NoPlan, Report }
 import ./scenario { Area, as_seen }
 import ./settlement_map
 
 pub fn report_text(area: Area, report: Report) -> Text {
   var sections = List<Text>()
   sections.push(summary(report))
-  if report.has_shares() { sections.push(supply_by_district(report.districts)) }
+  if report.share_figures is some(figures) {
+    sections.push(supply_by_district(report.districts, figures.districts))
+  }
+
   sections.push(allowances(report))
   sections.push("Eventual sinking, in mm\n" + districts(report.districts))
   sections.push(settlement_map.draw(area, report.settlement_mm))
@@ -27,7 +30,7 @@ fn summary(report: Report) -> Text {
   supply = report.supply_m3_per_day
   requested = report.wells.sum(well => Int(well.requested_m3_per_day))
   gap = report.supply_bound_m3_per_day - supply
-  plan = if report.has_shares() { "plan with these shares" } else { "plan" }
+  plan = if report.share_figures is none { "plan" } else { "plan with these shares" }
   verdict = if gap == 0 {
     "No {plan} supplies more."
   } else {
@@ -36,64 +39,58 @@ fn summary(report: Report) -> Text {
 
   var text =
     "Supply: {supply.with_commas()} of the {requested.with_commas()} m3/day requested. {verdict}\n"
-  if report.supply_without_shares_m3_per_day is some(without_shares) {
-    text.add("Without shares: {without_shares.with_commas()} m3/day.\n")
+  if report.share_figures is some(figures) {
+    text.add("Without shares: {figures.supply_without_shares_m3_per_day.with_commas()} m3/day.\n")
   }
 
-  if report.cap_m3_per_day is some(cap) and report.removed_by_cap_m3_per_day is some(removed) {
-    text.add("Cap: {cap.with_commas()} m3/day, ")
-    text.add("which takes {removed.with_commas()} m3/day off the requests.\n")
+  if report.cap_figures is some(figures) {
+    text.add("Cap: {figures.cap_m3_per_day.with_commas()} m3/day, ")
+    text.add("which takes {figures.removed_m3_per_day.with_commas()} m3/day off the requests.\n")
   }
 
   text
 }
 
-fn share_figure<T: Shown>(figure: T?) -> Text {
-  "{figure else panic("a report with shares has all of their figures")}"
+type Column { heading: Text, alignment: unicode.Align, cells: List<Text> }
+
+fn words(heading: Str, take cells: List<Text>) -> Column {
+  Column { heading, alignment: :left, cells }
 }
 
-fn supply_by_district(results: [DistrictResult]) -> Text {
-  var rows: List<List<Text>> = [["District", "Share (%)", "Requested", "Supply", "Without shares"]]
-  for district in results {
-    rows.push([
-      district.name,
-      share_figure(district.share_percent),
-      share_figure(district.requested_m3_per_day),
-      share_figure(district.supply_m3_per_day),
-      share_figure(district.supply_without_shares_m3_per_day),
-    ])
-  }
+fn numbers<T: Shown>(heading: Str, values: [T]) -> Column {
+  Column { heading, alignment: :right, cells: values.map(value => "{value}") }
+}
 
-  "Supply by district, in m3/day\n"
-    + unicode.format_table(rows, [:left, :right, :right, :right, :right])
+fn table_of(columns: [Column]) -> Text {
+  var rows: List<List<Text>> = [columns.map(column => column.heading)]
+  for row in 0..columns[0].cells.size { rows.push(columns.map(column => column.cells[row])) }
+  unicode.format_table(rows, columns.map(column => column.alignment))
+}
+
+fn supply_by_district(results: [DistrictResult], supplies: [DistrictSupply]) -> Text {
+  "Supply by district, in m3/day\n" + table_of([
+    words("District", results.map(district => district.name)),
+    numbers("Share (%)", supplies.map(district => district.share_percent)),
+    numbers("Requested", supplies.map(district => district.requested_m3_per_day)),
+    numbers("Supply", supplies.map(district => district.supply_m3_per_day)),
+    numbers("Without shares", supplies.map(district => district.supply_without_shares_m3_per_day)),
+  ])
 }
 
 fn allowances(report: Report) -> Text {
-  var rows: List<List<Text>> = [
-    ["Well", "Minimum", "Requested", "Allowance", "Level (m)", "Constrained by"],
-  ]
-  for well in report.wells {
-    rows.push([
-      well.name,
-      "{well.minimum_m3_per_day}",
-      "{well.requested_m3_per_day}",
-      "{well.allowance_m3_per_day}",
-      well.water_level_m.to_fixed(2),
-      list_names(well.constrained_by),
-    ])
+  wells = report.wells
+  var columns = List<Column>()
+  columns.push(words("Well", wells.map(well => well.name)))
+  columns.push(numbers("Minimum", wells.map(well => well.minimum_m3_per_day)))
+  if report.share_figures is some(figures) {
+    columns.push(numbers("Guaranteed", figures.guarantees_m3_per_day))
   }
 
-  var alignments: List<unicode.Align> = [:left, :right, :right, :right, :right]
-  if report.has_shares() {
-    column = 2
-    alignments.insert(column, :right)
-    rows[0].insert(column, "Guaranteed")
-    for at, well in report.wells {
-      rows[at + 1].insert(column, share_figure(well.guaranteed_m3_per_day))
-    }
-  }
-
-  "Allowances, in m3/day\n" + unicode.format_table(rows, alignments)
+  columns.push(numbers("Requested", wells.map(well => well.requested_m3_per_day)))
+  columns.push(numbers("Allowance", wells.map(well => well.allowance_m3_per_day)))
+  columns.push(numbers("Level (m)", wells.map(well => well.water_level_m.to_fixed(2))))
+  columns.push(words("Constrained by", wells.map(well => list_names(well.constrained_by))))
+  "Allowances, in m3/day\n" + table_of(columns)
 }
 
 const no_names = "-"
@@ -109,15 +106,10 @@ fn quote_if_unclear(name: Str) -> Text {
 }
 
 fn districts(results: [DistrictResult]) -> Text {
-  var rows: List<List<Text>> = [["District", "Limit", "Worst", "Where"]]
-  for district in results {
-    rows.push([
-      district.name,
-      "{district.limit_mm}",
-      district.worst_sinking_mm.to_fixed(3),
-      "{district.worst_at}",
-    ])
-  }
-
-  unicode.format_table(rows, [:left, :right, :right])
+  table_of([
+    words("District", results.map(district => district.name)),
+    numbers("Limit", results.map(district => district.limit_mm)),
+    numbers("Worst", results.map(district => district.worst_sinking_mm.to_fixed(3))),
+    words("Where", results.map(district => "{district.worst_at}")),
+  ])
 }

@@ -35,7 +35,7 @@ test "the summary says how much more might be possible, if anything is" {
 test "with shares, the summary is about plans that meet them, and gives the supply without" {
   sample = random_scenario(0, 0)
   var report = study.run(sample, Sharing { general: :percent(10) })
-  report.supply_without_shares_m3_per_day = 7000
+  if edit report.share_figures is some(figures) { figures.supply_without_shares_m3_per_day = 7000 }
   for (bound, verdict) in [
     (0, "No plan with these shares supplies more."),
     (1200, "The best possible plan with these shares supplies at most 1,200 more."),
@@ -88,16 +88,18 @@ test "with shares, every well and district is printed with their figures too" (s
 
   text = report_text(sample.basin.area, report)
   expect rows_after("Eventual sinking, in mm", text) == report.districts.map(district_row)
-  expect rows_after("Supply by district, in m3/day", text) == report.districts.map(district => {
-    tenths = district.share_percent?.units else -1
-    supply = district.supply_m3_per_day else -1
-    without = district.supply_without_shares_m3_per_day else -1
-    requested = district.requested_m3_per_day else -1
-    "{district.name} {tenths / 10}.{tenths % 10} {requested} {supply} {without}"
-  })
+  figures = report.share_figures else panic("the study has shares")
+  expect rows_after("Supply by district, in m3/day", text)
+    == List.filled_by(sample.districts.size, at => {
+      district = figures.districts[at]
+      tenths = district.share_percent.units
+      supplies = "{district.supply_m3_per_day} {district.supply_without_shares_m3_per_day}"
+      "{report.districts[at].name} {tenths / 10}.{tenths % 10} {district.requested_m3_per_day} {supplies}"
+    })
 
-  expect rows_after("Allowances, in m3/day", text) == report.wells.map(well => {
-    floors = "{well.minimum_m3_per_day} {well.guaranteed_m3_per_day else -1}"
+  expect rows_after("Allowances, in m3/day", text) == List.filled_by(sample.wells.size, at => {
+    well = report.wells[at]
+    floors = "{well.minimum_m3_per_day} {figures.guarantees_m3_per_day[at]}"
     amounts = "{well.requested_m3_per_day} {well.allowance_m3_per_day}"
     districts = if well.constrained_by.is_empty() { "-" } else { well.constrained_by.join(", ") }
     "{well.name} {floors} {amounts} {well.water_level_m.to_fixed(2)} {districts}"

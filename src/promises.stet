@@ -22,18 +22,16 @@ pub spec fn keeps_the_shares(
   problem: Problem,
 ) -> Bool {
   shares = report.shares(sharing)
-  asked = sharing else return not report.has_shares()
+  asked = sharing else return report.share_figures is none
   shares.are_met(scenario, report.allowances())
     and shows_the_shares(report, scenario, shares)
     and if asked.general is :max { shares.are_largest(scenario, problem) }
 }
 
-pub spec fn shows_the_shares(report: Report, scenario: Scenario, shares: Shares) -> Bool {
-  report.general_share_percent == shares.general
-    and report.wells.size == scenario.wells.size
-    and every at, well in report.wells {
-      well.guaranteed_m3_per_day == shares.least_amounts(scenario)[at]
-    }
+spec fn shows_the_shares(report: Report, scenario: Scenario, shares: Shares) -> Bool {
+  figures = report.share_figures else return false
+  figures.general_share_percent == shares.general
+    and figures.guarantees_m3_per_day == shares.least_amounts(scenario)
 }
 
 // The supply is the sum of the allowances, and no allowances that obey the rules exceed the bound.

@@ -2,10 +2,10 @@
 import ./allowances { Plan, Problem }
 import ./compaction
 import ./flow { Flow }
-import ./outcome { AquiferResult, DistrictResult, LandMap, Report, WellResult }
-import ./promises {
-  are_broken_by, constraining_districts, explains_each_cut, lists_each_well, shows_the_shares,
+import ./outcome {
+  AquiferResult, DistrictResult, DistrictSupply, LandMap, Report, ShareFigures, WellResult,
 }
+import ./promises { are_broken_by, constraining_districts, explains_each_cut, lists_each_well }
 import ./scenario { Amount, Scenario }
 import ./search { Found }
 import ./shares { Shares }
@@ -25,26 +25,23 @@ pub fn broken_limits(
   flagged(problem.broken_by(amounts)).map(at => districts[at])
 }
 
-// Reports on the best plan that gives no well less than `start` does.
-pub fn best_report(scenario: Scenario, flow: Flow, start: Plan) -> Report {
-  proved require start.problem.demands == scenario.wells.map(well => well.demand)
-  proved require start.problem.district_count == scenario.districts.size
-  claim lists_each_well(result.wells, scenario) and not result.has_shares()
-  claim start.can_grow_to(result.allowances())
-  claim explains_each_cut(result, scenario, start.problem)
+// The report has no figures for shares or a cap.
+pub fn report_on(scenario: Scenario, flow: Flow, found: Found) -> Report {
+  proved require found.plan.problem.demands == scenario.wells.map(well => well.demand)
+  proved require found.plan.problem.district_count == scenario.districts.size, found.plan.is_full()
+  claim lists_each_well(result.wells, scenario) and result.share_figures is none
+  claim result.allowances() == found.plan.amounts
+  claim explains_each_cut(result, scenario, found.plan.problem)
   claim result.supply_m3_per_day == result.allowances().sum()
-  claim every rival: List<Amount> {
-    if start.can_grow_to(rival) { rival.sum() <= result.supply_bound_m3_per_day }
-  }
+  claim result.supply_bound_m3_per_day == found.upper_bound
 
-  problem = start.problem
-  Found { plan, upper_bound } = search.best_plan(start)
+  (plan, problem) = (found.plan, found.plan.problem)
   sinking = problem.sinking_at_sites(plan.amounts)
   levels = flow.water_levels(scenario.wells, plan.amounts.map(amount => Int(amount)))
   wells = well_results(scenario, plan, flow, levels)
   Report {
     supply_m3_per_day: plan.total(),
-    supply_bound_m3_per_day: upper_bound,
+    supply_bound_m3_per_day: found.upper_bound,
     wells,
     districts: district_results(scenario, problem, sinking),
     settlement_mm: land_map(scenario, (site, _) => to_millimeters(sinking[site])),
@@ -55,32 +52,29 @@ pub fn best_report(scenario: Scenario, flow: Flow, start: Plan) -> Report {
   }
 }
 
-// Adds what the shares guarantee, and what they cost next to the plan without them.
-pub fn add_shares(edit report: Report, scenario: Scenario, shares: Shares, without_shares: Plan) {
-  require report.wells.size == scenario.wells.size
-  claim shows_the_shares(report, scenario, shares)
-  claim report.allowances() == (old report).allowances()
-  claim every at, well in report.wells {
-    identical(well, WellResult {
-      ..(old report.wells)[at],
-      guaranteed_m3_per_day: well.guaranteed_m3_per_day,
-    })
-  }
+// Compares the plan under these shares with the plan without them.
+pub fn share_figures(
+  scenario: Scenario,
+  shares: Shares,
+  plan: Plan,
+  without_shares: Plan,
+) -> ShareFigures {
+  claim result.general_share_percent == shares.general
+  claim result.guarantees_m3_per_day == shares.least_amounts(scenario)
 
-  report.general_share_percent = shares.general
-  report.supply_without_shares_m3_per_day = without_shares.total()
-  for well, guarantee in shares.guarantees(scenario) {
-    report.wells[well].guaranteed_m3_per_day = guarantee
-  }
-
-  requested = district_totals(scenario, report.wells.map(well => well.requested_m3_per_day))
-  supply = district_totals(scenario, report.wells.map(well => well.allowance_m3_per_day))
+  requested = district_totals(scenario, scenario.wells.map(well => well.demand.requested))
+  supply = district_totals(scenario, plan.amounts)
   supply_without_shares = district_totals(scenario, without_shares.amounts)
-  for at, edit district in report.districts {
-    district.share_percent = shares.of_district(at)
-    district.requested_m3_per_day = requested[at]
-    district.supply_m3_per_day = supply[at]
-    district.supply_without_shares_m3_per_day = supply_without_shares[at]
+  ShareFigures {
+    general_share_percent: shares.general,
+    supply_without_shares_m3_per_day: without_shares.total(),
+    guarantees_m3_per_day: shares.guarantees(scenario),
+    districts: List.filled_by(scenario.districts.size, at => DistrictSupply {
+      share_percent: shares.of_district(at),
+      requested_m3_per_day: requested[at],
+      supply_m3_per_day: supply[at],
+      supply_without_shares_m3_per_day: supply_without_shares[at],
+    }),
   }
 }
 

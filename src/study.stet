@@ -6,9 +6,9 @@ import ./outcome { NoPlan, Report }
 import ./promises {
   bounds_the_supply, explains_each_cut, explains_the_refusal, keeps_the_shares, lists_each_well,
 }
-import ./reporting { add_shares, best_report, broken_limits }
+import ./reporting { broken_limits, report_on, share_figures }
 import ./scenario { Scenario }
-import ./search
+import ./search { best_plan }
 import ./shares {
   Shares, Sharing, largest_share, no_plan_is_missed, shares_asked, zero_shares_are_minimums,
 }
@@ -55,6 +55,51 @@ pub fn run(scenario: Scenario, sharing: Sharing? = none) -> Report {
   decide(scenario, sharing, flow, problem_of(scenario, flow))
 }
 
+// Refuses if the minimums break a limit, or else if the guarantees do. Otherwise it reports on the
+// best plan that it finds.
+fn decide(scenario: Scenario, sharing: Sharing?, flow: Flow, problem: Problem) -> Report {
+  proved require problem.demands == scenario.wells.map(well => well.demand)
+  proved require problem.district_count == scenario.districts.size
+  claim succeeds == shares_asked(sharing, 0).have_plan(scenario, problem)
+  claim if succeeds { lists_each_well(result.wells, scenario) }
+  claim if succeeds { problem.is_within_limits(result.allowances()) }
+  claim if succeeds { explains_each_cut(result, scenario, problem) }
+  claim if succeeds { keeps_the_shares(result, scenario, sharing, problem) }
+  claim if succeeds {
+    bounds_the_supply(result, scenario, result.shares(sharing), problem)
+  }
+
+  claim if fails refusal { explains_the_refusal(refusal, scenario, sharing, problem) }
+
+  proof zero_shares_are_minimums(scenario, problem)
+  prove if shares_asked(sharing, 0).have_plan(scenario, problem) {
+    problem.is_within_limits(problem.minimums())
+  } by {
+    no_plan_is_missed(
+      Shares {},
+      scenario,
+      problem,
+      shares_asked(sharing, 0).least_amounts(scenario),
+    )
+  }
+
+  at_minimums = Plan.at_minimums(problem) else fail NoPlan {
+    cause: :minimums,
+    districts: broken_limits(scenario, problem, problem.minimums()),
+  }
+
+  asked = sharing else return report_on(scenario, flow, best_plan(at_minimums))
+  shares = asked.shares(scenario, problem)
+  at_guarantees = shares.least_plan(scenario, problem) else fail NoPlan {
+    cause: :shares(largest_share(scenario, problem, Map())),
+    districts: broken_limits(scenario, problem, shares.guarantees(scenario)),
+  }
+
+  found = best_plan(at_guarantees)
+  figures = share_figures(scenario, shares, found.plan, best_plan(at_minimums).plan)
+  Report { ..report_on(scenario, flow, found), share_figures: figures }
+}
+
 // There's a site for each land cell, under that cell's district and its limit.
 fn problem_of(scenario: Scenario, flow: Flow) -> Problem {
   claim if succeeds { result.district_count == scenario.districts.size }
@@ -88,47 +133,4 @@ fn problem_of(scenario: Scenario, flow: Flow) -> Problem {
     demands: scenario.wells.map(well => well.demand),
     rates: compaction.sinking_rates(scenario.basin, flow, scenario.wells),
   }
-}
-
-fn decide(scenario: Scenario, sharing: Sharing?, flow: Flow, problem: Problem) -> Report {
-  proved require problem.demands == scenario.wells.map(well => well.demand)
-  proved require problem.district_count == scenario.districts.size
-  claim succeeds == shares_asked(sharing, 0).have_plan(scenario, problem)
-  claim if succeeds { lists_each_well(result.wells, scenario) }
-  claim if succeeds { problem.is_within_limits(result.allowances()) }
-  claim if succeeds { explains_each_cut(result, scenario, problem) }
-  claim if succeeds { keeps_the_shares(result, scenario, sharing, problem) }
-  claim if succeeds {
-    bounds_the_supply(result, scenario, result.shares(sharing), problem)
-  }
-
-  claim if fails refusal { explains_the_refusal(refusal, scenario, sharing, problem) }
-
-  proof zero_shares_are_minimums(scenario, problem)
-  prove if shares_asked(sharing, 0).have_plan(scenario, problem) {
-    problem.is_within_limits(problem.minimums())
-  } by {
-    no_plan_is_missed(
-      Shares {},
-      scenario,
-      problem,
-      shares_asked(sharing, 0).least_amounts(scenario),
-    )
-  }
-
-  at_minimums = Plan.at_minimums(problem) else fail NoPlan {
-    cause: :minimums,
-    districts: broken_limits(scenario, problem, problem.minimums()),
-  }
-
-  asked = sharing else return best_report(scenario, flow, at_minimums)
-  shares = asked.shares(scenario, problem)
-  at_guarantees = shares.least_plan(scenario, problem) else fail NoPlan {
-    cause: :shares(largest_share(scenario, problem, Map())),
-    districts: broken_limits(scenario, problem, shares.guarantees(scenario)),
-  }
-
-  var report = best_report(scenario, flow, at_guarantees)
-  add_shares(edit report, scenario, shares, search.best_plan(at_minimums).plan)
-  report
 }

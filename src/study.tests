@@ -200,12 +200,13 @@ test "with shares, the outcome agrees with trying every share and every plan" (s
 
   amounts = report.wells.map(well => Int(well.allowance_m3_per_day))
   expect broken.is_empty() and broken_districts(sample, amounts).is_empty()
-  expect report.general_share_percent?.units == tenths
+  figures = report.share_figures else panic("the study has shares")
+  expect figures.general_share_percent.units == tenths
 
   var protected = copy sample
   for at, well in report.wells {
     expect well.minimum_m3_per_day == sample.wells[at].demand.minimum
-    expect well.guaranteed_m3_per_day == guarantees[at]
+    expect figures.guarantees_m3_per_day[at] == guarantees[at]
     expect guarantees[at] <= amounts[at] <= sample.wells[at].demand.requested
 
     var raised = copy amounts
@@ -224,8 +225,9 @@ test "each district's figures add up its wells, with the shares and without" (se
   sharing = random_sharing(seed, sample)
   report = run(sample, sharing) catch NoPlan(_) { return }
   without = run(sample)
-  expect report.supply_without_shares_m3_per_day == without.supply_m3_per_day
-  for index, district in report.districts {
+  figures = report.share_figures else panic("the study has shares")
+  expect figures.supply_without_shares_m3_per_day == without.supply_m3_per_day
+  for index, district in figures.districts {
     var requested = 0, supply = 0, supply_without = 0
     for at, well in sample.wells {
       if sample.basin.area.cells[well.cell] != :land(index) { continue }
@@ -234,7 +236,7 @@ test "each district's figures add up its wells, with the shares and without" (se
       supply_without += without.wells[at].allowance_m3_per_day
     }
 
-    expect district.share_percent == (sharing.own.get(index) else report.general_share_percent)
+    expect district.share_percent == (sharing.own.get(index) else figures.general_share_percent)
     expect district.requested_m3_per_day == requested and district.supply_m3_per_day == supply
     expect district.supply_without_shares_m3_per_day == supply_without
   }
@@ -251,7 +253,7 @@ test "the samples have every kind of outcome with shares" {
       continue
     }
 
-    if report.supply_without_shares_m3_per_day != report.supply_m3_per_day {
+    if report.share_figures?.supply_without_shares_m3_per_day != report.supply_m3_per_day {
       kinds.add("{general} costs supply")
     }
   }
@@ -301,5 +303,5 @@ test "at any scale, sinking may reach a limit, and not a micrometer more" (seed:
 
   for edit well in tie.wells { well.demand.minimum = 0 }
   expect run(tie).wells.all(well => well.allowance_m3_per_day == amount)
-  expect run(tie, Sharing { general: :max }).general_share_percent == 100
+  expect run(tie, Sharing { general: :max }).share_figures?.general_share_percent == 100
 }
