@@ -1,6 +1,6 @@
 // What a study finds: a report, or that there's no plan.
 import json { Json }
-import ./scenario { Amount, Limit, Position }
+import ./scenario { Amount, Limit, Millimeters, Position }
 import ./shares { Percent, Shares, Sharing, shares_asked }
 
 pub data WellResult {
@@ -12,12 +12,13 @@ pub data WellResult {
   constrained_by: List<Text>,
 }
 
+// The worst sinking is a float, because in a refusal it can be too large for Millimeters.
 pub data DistrictResult { name: Text, limit_mm: Limit, worst_sinking_mm: F64, worst_at: Position }
 
 // The map's rows, with none in the cells that aren't land.
-pub type LandMap = List<List<F64?>>
+pub type LandMap<T> = List<List<T?>>
 
-pub data AquiferResult { name: Text, water_level_m: LandMap }
+pub data AquiferResult { name: Text, water_level_m: LandMap<F64> }
 
 pub AquiferResult is Json
 
@@ -46,7 +47,7 @@ pub data Report {
   supply_bound_m3_per_day: Int,
   wells: List<WellResult>,
   districts: List<DistrictResult>,
-  settlement_mm: LandMap,
+  settlement_mm: LandMap<Millimeters>,
   aquifers: List<AquiferResult>,
   share_figures: ShareFigures? = none,
   cap_figures: CapFigures? = none,

@@ -1,8 +1,8 @@
 // The report as --json prints it. A well's and a district's figures for shares are written among
 // their other fields.
 import json
-import ./outcome { DistrictResult, DistrictSupply, Report, WellResult }
-import ./scenario { Amount }
+import ./outcome { DistrictResult, DistrictSupply, LandMap, Report, WellResult }
+import ./scenario { Amount, Millimeters }
 
 pub fn encode(report: Report) -> Text {
   var object = json.object()
@@ -34,7 +34,7 @@ pub fn encode(report: Report) -> Text {
   object
     .raw_list("wells", wells)
     .raw_list("districts", districts)
-    .put("settlement_mm", report.settlement_mm)
+    .put("settlement_mm", as_floats(report.settlement_mm))
     .put("aquifers", report.aquifers)
     .finish()
 }
@@ -64,4 +64,9 @@ fn district_json(district: DistrictResult, supply: DistrictSupply?) -> Text {
     .put("supply_m3_per_day", figures.supply_m3_per_day)
     .put("supply_without_shares_m3_per_day", figures.supply_without_shares_m3_per_day)
     .finish()
+}
+
+// A float is written without trailing zeros, as 12 and not 12.000.
+fn as_floats(settlement: LandMap<Millimeters>) -> LandMap<F64> {
+  settlement.map(row => row.map(cell => cell.map(sinking => F64(sinking.units) / 1000.0)))
 }

@@ -1,12 +1,12 @@
 // Fills in the figures of a report or a refusal.
 import ./allowances { Plan, Problem }
-import ./compaction
+import ./compaction { to_micrometers }
 import ./flow { Flow }
 import ./outcome {
   AquiferResult, DistrictResult, DistrictSupply, LandMap, Report, ShareFigures, WellResult,
 }
 import ./promises { are_broken_by, constraining_districts, explains_each_cut, lists_each_well }
-import ./scenario { Amount, Scenario }
+import ./scenario { Amount, Millimeters, Scenario }
 import ./search { Found }
 import ./shares { Shares }
 
@@ -44,7 +44,10 @@ pub fn report_on(scenario: Scenario, flow: Flow, found: Found) -> Report {
     supply_bound_m3_per_day: found.upper_bound,
     wells,
     districts: district_results(scenario, problem, sinking),
-    settlement_mm: land_map(scenario, (site, _) => to_millimeters(sinking[site])),
+    settlement_mm: land_map(
+      scenario,
+      (site, _) => Millimeters.units(Int(to_micrometers(sinking[site]))),
+    ),
     aquifers: List.filled_by(scenario.basin.aquifers.size, layer => AquiferResult {
       name: scenario.basin.aquifers[layer].name,
       water_level_m: land_map(scenario, (_, cell) => levels[flow.node(cell, layer)]),
@@ -140,8 +143,6 @@ fn well_results(scenario: Scenario, plan: Plan, flow: Flow, levels: [F64]) -> Li
   })
 }
 
-fn to_millimeters(femtometers: i128) -> F64 { F64(compaction.to_micrometers(femtometers)) / 1000.0 }
-
 fn district_results(scenario: Scenario, problem: Problem, sinking: [i128]) -> List<DistrictResult> {
   claim result.size == scenario.districts.size
   claim every at, district in result { district.name == scenario.districts[at].name }
@@ -159,16 +160,16 @@ fn district_results(scenario: Scenario, problem: Problem, sinking: [i128]) -> Li
     DistrictResult {
       name: scenario.districts[district].name,
       limit_mm: scenario.districts[district].limit,
-      worst_sinking_mm: to_millimeters(sinking[site]),
+      worst_sinking_mm: F64(to_micrometers(sinking[site])) / 1000.0,
       worst_at: area.position(land[site]),
     }
   })
 }
 
 // `value` is given each land cell's number as a site, and as a cell.
-fn land_map(scenario: Scenario, value: fn(Size, Size) -> F64) -> LandMap {
+fn land_map<T: Plain>(scenario: Scenario, value: fn(Size, Size) -> T) -> LandMap<T> {
   area = scenario.basin.area
-  var rows: LandMap = List.filled(area.rows, List.filled(area.columns, none))
+  var rows: LandMap<T> = List.filled(area.rows, List.filled(area.columns, none))
   for site, cell in area.land_cells() {
     rows[cell / area.columns][cell % area.columns] = value(site, cell)
   }

@@ -6,18 +6,18 @@ import ./scenario { Area, Millimeters }
 // screen.
 const max_spaced_columns = 50
 
-pub fn draw(area: Area, settlement_mm: LandMap) -> Text {
-  micrometers = settlement_mm.map(row => row.map(cell => cell.map(mm => to_micrometers(mm))))
-  step = step_for(micrometers.flat_map(row => row.filter_map(cell => cell)).max() else 0)
+pub fn draw(area: Area, settlement_mm: LandMap<Millimeters>) -> Text {
+  deepest = settlement_mm.flat_map(row => row.filter_map(cell => cell)).max() else 0
+  step = step_for(deepest.units)
   cell_width = if area.columns <= max_spaced_columns { 2 } else { 1 }
   margin = "{area.rows}".size
 
   var text = "Settlement map\n{" ".repeat(margin)}  {ruler(area.columns, cell_width)}\n"
-  for row, cells in micrometers {
+  for row, cells in settlement_mm {
     var line = "{row + 1}".pad_start(margin) + "  "
     for column, cell in cells {
       symbol = match cell {
-        some(sinking) => "{sinking / step}"
+        some(sinking) => "{sinking.units / step}"
         none => if area.cells[row * area.columns + column] is :sea { "~" } else { "." }
       }
 
@@ -28,10 +28,6 @@ pub fn draw(area: Area, settlement_mm: LandMap) -> Text {
   }
 
   text + legend(step)
-}
-
-fn to_micrometers(millimeters: F64) -> Int {
-  (millimeters * 1000.0).round().to_int() else panic("a plan's sinking is within its limits")
 }
 
 // The smallest round number, such as 3 or 200, that lets one digit count the steps in `largest`.

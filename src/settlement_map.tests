@@ -23,7 +23,8 @@ test "a map shows the sea, the outside and each cell's band" {
 
 test "a wide map has no spaces, and its columns are numbered" {
   area = Area { rows: 1, columns: 51, cells: List.filled(51, :land(0)) }
-  text = draw(area, [List.filled_by(51, column => some(F64((column + 1) % 10)))])
+  text =
+    draw(area, [List.filled_by(51, column => some(Millimeters.units((column + 1) % 10 * 1000)))])
   expect text.lines()[1] == "   1   5    10   15   20   25   30   35   40   45   50"
   expect text.lines()[2] == "1  123456789012345678901234567890123456789012345678901"
 }

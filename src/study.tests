@@ -21,11 +21,13 @@ fn sinking_mm(scenario: Scenario, amounts: [Int], cell: Size) -> F64 {
   total
 }
 
+fn as_float(millimeters: Millimeters) -> F64 { F64(millimeters.units) / 1000.0 }
+
 fn broken_districts(scenario: Scenario, amounts: [Int]) -> List<Text> {
   var names = List<Text>()
   for index, district in scenario.districts {
     for cell, ground in scenario.basin.area.cells {
-      limit = F64(district.limit.units) / 1000.0
+      limit = as_float(district.limit)
       if ground == :land(index) and sinking_mm(scenario, amounts, cell) > limit + 1e-10 {
         names.push_unique(district.name)
       }
@@ -55,7 +57,7 @@ test "the outcome agrees with solving the levels directly" (seed: u32) {
     expect not broken.is_empty() and refusal.districts.map(district => district.name) == broken
     for district in refusal.districts {
       expect shows_worst_cell(district, sample, minimums)
-      expect district.worst_sinking_mm > F64(district.limit_mm.units) / 1000.0
+      expect district.worst_sinking_mm > as_float(district.limit_mm)
     }
 
     return
@@ -74,7 +76,7 @@ test "the outcome agrees with solving the levels directly" (seed: u32) {
   area = sample.basin.area
   var worst = sample.districts.map(_ => 0.0)
   for cell, ground in area.cells {
-    mapped = report.settlement_mm[cell / area.columns][cell % area.columns]
+    mapped = report.settlement_mm[cell / area.columns][cell % area.columns].map(as_float)
     expect (mapped is not none) == (ground is :land(_))
     if ground is :land(district) and mapped is some(millimeters) {
       expect -1e-9 <= millimeters - sinking_mm(sample, amounts, cell) <= 0.001 + 1e-9
@@ -85,10 +87,11 @@ test "the outcome agrees with solving the levels directly" (seed: u32) {
   expect report.districts.map(each => each.name) == sample.districts.map(each => each.name)
   for index, district in report.districts {
     expect shows_worst_cell(district, sample, amounts)
-    expect district.worst_sinking_mm <= F64(district.limit_mm.units) / 1000.0
+    expect district.worst_sinking_mm <= as_float(district.limit_mm)
     expect district.worst_sinking_mm == worst[index]
-    expect report.settlement_mm[district.worst_at.row - 1][district.worst_at.column - 1]
-      == worst[index]
+    expect report.settlement_mm[district.worst_at.row - 1][district.worst_at.column - 1].map(
+      as_float
+    ) == worst[index]
   }
 }
 
@@ -295,7 +298,7 @@ test "at any scale, sinking may reach a limit, and not a micrometer more" (seed:
   var tie = exact_tie(seed)
   (micrometers, amount) = (tie.districts[0].limit.units, tie.wells[0].demand.requested)
   millimeters = F64(micrometers) / 1000.0
-  expect run(tie).settlement_mm.all(row => row.all(cell => cell == millimeters))
+  expect run(tie).settlement_mm.all(row => row.all(cell => cell?.units == micrometers))
 
   var lower = copy tie
   lower.districts[0].limit = limit_of(micrometers - 1)
