@@ -57,23 +57,30 @@ fn words(heading: Str, take cells: List<Text>) -> Column {
   Column { heading, alignment: :left, cells }
 }
 
-fn numbers<T: Shown>(heading: Str, values: [T]) -> Column {
-  Column { heading, alignment: :right, cells: values.map(value => "{value}") }
+fn numbers(heading: Str, take cells: List<Text>) -> Column {
+  Column { heading, alignment: :right, cells }
 }
 
-fn table_of(columns: [Column]) -> Text {
+fn table_of(take columns: List<Column>) -> Text {
+  alignments = columns.map(column => column.alignment)
   var rows: List<List<Text>> = [columns.map(column => column.heading)]
-  for row in 0..columns[0].cells.size { rows.push(columns.map(column => column.cells[row])) }
-  unicode.format_table(rows, columns.map(column => column.alignment))
+  for row in 0..columns[0].cells.size {
+    rows.push(List.filled_by(columns.size, at => replace(edit columns[at].cells[row], "")))
+  }
+
+  unicode.format_table(rows, alignments)
 }
 
 fn supply_by_district(results: [DistrictResult], supplies: [DistrictSupply]) -> Text {
   "Supply by district, in m3/day\n" + table_of([
     words("District", results.map(district => district.name)),
-    numbers("Share (%)", supplies.map(district => district.share_percent)),
-    numbers("Requested", supplies.map(district => district.requested_m3_per_day)),
-    numbers("Supply", supplies.map(district => district.supply_m3_per_day)),
-    numbers("Without shares", supplies.map(district => district.supply_without_shares_m3_per_day)),
+    numbers("Share (%)", supplies.map(district => "{district.share_percent}")),
+    numbers("Requested", supplies.map(district => "{district.requested_m3_per_day}")),
+    numbers("Supply", supplies.map(district => "{district.supply_m3_per_day}")),
+    numbers(
+      "Without shares",
+      supplies.map(district => "{district.supply_without_shares_m3_per_day}"),
+    ),
   ])
 }
 
@@ -81,13 +88,13 @@ fn allowances(report: Report) -> Text {
   wells = report.wells
   var columns = List<Column>()
   columns.push(words("Well", wells.map(well => well.name)))
-  columns.push(numbers("Minimum", wells.map(well => well.minimum_m3_per_day)))
+  columns.push(numbers("Minimum", wells.map(well => "{well.minimum_m3_per_day}")))
   if report.share_figures is some(figures) {
-    columns.push(numbers("Guaranteed", figures.guarantees_m3_per_day))
+    columns.push(numbers("Guaranteed", figures.guarantees_m3_per_day.map(amount => "{amount}")))
   }
 
-  columns.push(numbers("Requested", wells.map(well => well.requested_m3_per_day)))
-  columns.push(numbers("Allowance", wells.map(well => well.allowance_m3_per_day)))
+  columns.push(numbers("Requested", wells.map(well => "{well.requested_m3_per_day}")))
+  columns.push(numbers("Allowance", wells.map(well => "{well.allowance_m3_per_day}")))
   columns.push(numbers("Level (m)", wells.map(well => well.water_level_m.to_fixed(2))))
   columns.push(words("Constrained by", wells.map(well => list_names(well.constrained_by))))
   "Allowances, in m3/day\n" + table_of(columns)
@@ -108,7 +115,7 @@ fn quote_if_unclear(name: Str) -> Text {
 fn districts(results: [DistrictResult]) -> Text {
   table_of([
     words("District", results.map(district => district.name)),
-    numbers("Limit", results.map(district => district.limit_mm)),
+    numbers("Limit", results.map(district => "{district.limit_mm}")),
     numbers("Worst", results.map(district => district.worst_sinking_mm.to_fixed(3))),
     words("Where", results.map(district => "{district.worst_at}")),
   ])
